@@ -1,0 +1,21 @@
+// How an object lies in the stack's words, from lower addresses to higher:
+//
+//     payload …, stamp, shape
+//
+// The payload is a number's value, a series' coefficients or the addresses of a list's items.
+//
+// The stamp tells the object from every other that its stack has ever held, and its position is the
+// object's address. Stamps are the only negative words, so no payload can be mistaken for one.
+//
+// The shape holds the kind and the payload's size. It comes last, so that a scan can go downward.
+
+pub type Kind = number | list | series
+
+// The words that follow a payload.
+pub const trailer_size = 2
+
+pub fn shape(kind: Kind, payload_size: Size) -> Int { payload_size * 4 + Int(kind) }
+
+pub fn payload_size(shape: Int) -> Int { shape >> 2 }
+
+pub fn kind(shape: Int) -> Kind { Kind.all[shape & 3] }

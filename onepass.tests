@@ -1,0 +1,29 @@
+test "the modulus has to be a prime" {
+  modulus = each(-7, 0, 1, 91)
+  expect Stack.new(modulus) fails NotPrime { .. }
+}
+
+test "numbers and coefficients are taken modulo the prime" {
+  var stack = Stack.new(7)
+  number = stack.number(-1)
+  series = stack.series([0, 6, 7, -8, Int.min_value(), Int.max_value()])
+  expect stack.prime() == 7
+  expect stack.kind(number) == :number and stack.value(number) == 6
+  expect stack.kind(series) == :series and stack.coefficients(series) == [0, 6, 0, 6, 6, 0]
+}
+
+test "a list points at its items without copying them" {
+  var stack = Stack.new(7)
+  series = stack.series_by(100, exponent => exponent)
+  list = stack.list([series, series])
+  expect stack.kind(list) == :list and stack.size(list) == 2
+  expect stack.item(list, 0) == series and stack.item(list, 1) == series
+  expect stack.height == 102 + 4
+}
+
+test "a list or a series may be empty" {
+  var stack = Stack.new(7)
+  list = stack.list([])
+  series = stack.series([])
+  expect stack.size(list) == 0 and stack.coefficients(series).is_empty()
+}
