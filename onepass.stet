@@ -5,14 +5,16 @@
 
 pub module
 
-import ./memory/layout { trailer_size }
+part memory/compaction, memory/marks
+
+import ./memory/layout { is_stamp, trailer_size }
 import ./modular/field { Field }
 
 pub type Kind = layout.Kind
 
 // Refers to an object. Two Refs are equal if they're to the same object. Nothing ties a Ref to its
 // stack, so use it only with the one that it came from.
-pub type Ref { address: Size, stamp: Int }
+pub type Ref { address: Int, stamp: Int }
 
 pub Ref is Equal
 
@@ -21,6 +23,8 @@ pub type Stack {
   words: List<Int> = [],  // Those from `height` on are free, and are kept for later objects.
   pub readonly height: Size = 0,  // How many words of 8 bytes the objects take.
   last_stamp: Int = 0,  // It counts down, since stamps are negative.
+  frames: List<Frame> = [],  // There's one for each open mark, oldest first.
+  marks_made: Int = 0,
 } where height <= words.size
 
 pub data NotPrime { modulus: Int }
@@ -48,8 +52,7 @@ pub fn Stack.number(edit self, value: Int) -> Ref {
 
 // Makes a list that points at the items, and doesn't copy them.
 pub fn Stack.list(edit self, items: [Ref]) -> Ref {
-  require items.all(item => @has(item))
-
+  for item in items { @check(item) }
   @push(:list, items.size, (_, edit payload) => {
     for at, item in items { payload[at] = item.address }
   })
@@ -103,11 +106,12 @@ fn Stack.payload(self, object: Ref, kind: Kind) -> Span {
 }
 
 fn Stack.shape(self, object: Ref) -> Int {
-  if not @has(object) {
-    panic("this Ref is stale: a collection has moved or freed its object")
-  }
-
+  @check(object)
   @words[object.address + 1]
+}
+
+fn Stack.check(self, object: Ref) {
+  if not @has(object) { panic("stale Ref: its object was moved or freed") }
 }
 
 // Adds an object. `fill` is given the older objects' words, and has to set all of the payload,

@@ -27,3 +27,18 @@ test "a list or a series may be empty" {
   series = stack.series([])
   expect stack.size(list) == 0 and stack.coefficients(series).is_empty()
 }
+
+test "a collection works even if all below its starting point is nonsense" {
+  var stack = Stack.new(7)
+  older = stack.list([stack.number(1)])
+  base = stack.height
+  start = stack.mark()
+  _ = stack.number(2)
+  var results = [older, stack.list([older])]
+
+  nonsense = each(Int.min_value(), -1, 0, Int.max_value())
+  stack.words[..base].fill(nonsense)
+  stack.collect(start, edit results)
+  expect stack.words[..base].all(word => word == nonsense) and stack.height == base + 3
+  expect results[0] == older and stack.words[base] == older.address
+}

@@ -14,6 +14,8 @@ pub type Kind = number | list | series
 // The words that follow a payload.
 pub const trailer_size = 2
 
+pub fn is_stamp(word: Int) -> Bool { word < 0 }
+
 pub fn shape(kind: Kind, payload_size: Size) -> Int { payload_size * 4 + Int(kind) }
 
 pub fn payload_size(shape: Int) -> Int { shape >> 2 }

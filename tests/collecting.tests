@@ -1,0 +1,72 @@
+import onepass { Ref, Stack }
+
+test "a result slides down over the debris" {
+  var stack = Stack.new(101)
+  older = stack.series([1, 2])
+  start = stack.mark()
+  debris = stack.series([9, 9, 9])
+  made = stack.series([3, 4, 5])
+  _ = stack.number(8)
+
+  kept = stack.finish(start, made)
+  expect stack.coefficients(kept) == [3, 4, 5] and stack.coefficients(older) == [1, 2]
+  expect stack.height == 4 + 5
+
+  // The result is exactly where the debris was, and isn't mistaken for it.
+  expect not stack.has(debris) and not stack.has(made)
+}
+
+test "shared parts stay shared, and equal ones stay apart" {
+  var stack = Stack.new(101)
+  older = stack.number(1)
+  start = stack.mark()
+  _ = stack.number(0)
+  common = stack.series([7])
+  twin = stack.series([7])
+  left = stack.list([common, older, twin])
+  right = stack.list([common, left])
+
+  var results = [right, common, older, right]
+  stack.finish_all(start, edit results)
+  new_left = stack.item(results[0], 1)
+  expect results[0] == results[3] and results[2] == older
+  expect stack.item(results[0], 0) == results[1] and stack.item(new_left, 0) == results[1]
+  expect stack.item(new_left, 1) == older and stack.item(new_left, 2) != results[1]
+}
+
+// Recursion would overflow on this, and following each path would take 2^100,000 steps.
+test "a deep tower of doubled lists is kept at its own size" {
+  var stack = Stack.new(101)
+  start = stack.mark()
+  var tower = stack.number(42)
+  for _ in 0..100_000 {
+    _ = stack.list([tower])
+    tower = stack.list([tower, tower])
+  }
+
+  tower = stack.finish(start, tower)
+  expect stack.height == 3 + 4 * 100_000
+  for level in 0..100_000 { tower = stack.item(tower, level % 2) }
+  expect stack.value(tower) == 42
+}
+
+test "an area may be empty, and so may the results" {
+  var stack = Stack.new(101), nothing = List<Ref>()
+  start = stack.mark()
+  stack.collect(start, edit nothing)
+  _ = stack.number(1)
+  stack.collect(start, edit nothing)
+  expect stack.height == 0
+}
+
+test "a collection closes later marks for good" {
+  var stack = Stack.new(101), nothing = List<Ref>()
+  outer = stack.mark()
+  inner = stack.mark()
+  stack.collect(outer, edit nothing)
+  successor = stack.mark()
+  expect stack.is_open(outer) and stack.is_open(successor) and not stack.is_open(inner)
+
+  stack.discard(outer)
+  expect not stack.is_open(outer) and not stack.is_open(successor)
+}
