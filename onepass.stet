@@ -8,9 +8,12 @@ pub module
 part memory/compaction, memory/marks
 
 import ./memory/layout { is_stamp, trailer_size }
+import ./memory/policy as policies
 import ./modular/field { Field }
 
 pub type Kind = layout.Kind
+pub type Policy = policies.Policy
+pub type Factor = policies.Factor
 
 // Refers to an object. Two Refs are equal if they're to the same object. Nothing ties a Ref to its
 // stack, so use it only with the one that it came from.
@@ -20,6 +23,7 @@ pub Ref is Equal
 
 pub type Stack {
   field: Field,
+  pub readonly policy: Policy,
   words: List<Int> = [],  // Those from `height` on are free, and are kept for later objects.
   pub readonly height: Size = 0,  // How many words of 8 bytes the objects take.
   last_stamp: Int = 0,  // It counts down, since stamps are negative.
@@ -34,9 +38,9 @@ pub NotPrime is Shown {
 }
 
 // Makes an empty stack, whose numbers and coefficients are taken modulo the prime.
-pub fn Stack.new(prime: Int) -> Stack fails NotPrime {
+pub fn Stack.new(prime: Int, policy: Policy = Policy {}) -> Stack fails NotPrime {
   field = Field.modulo(prime) else fail NotPrime { modulus: prime }
-  Stack { field }
+  Stack { field, policy }
 }
 
 pub fn Stack.prime(self) -> Int { @field.prime }

@@ -5,13 +5,17 @@ part of onepass
 // A starting point. It's open until it's finished, or an earlier one is collected or finished.
 pub type Mark { depth: Size, serial: Int }
 
-// What the stack knows of an open mark. The serial tells it from others that have had its depth.
-data Frame { serial: Int, base: Size }
+// What the stack knows of an open mark.
+data Frame {
+  serial: Int,  // This tells the mark from others that have had its depth.
+  base: Size,
+  kept: Size = 0,  // The area's size after its last collection.
+}
 
 // Names the top of the stack as a starting point. The objects that are made from now on are its
 // area.
 pub fn Stack.mark(edit self) -> Mark {
-  claim @is_open(result) and @base(result) == @height
+  claim @is_open(result) and @base(result) == @height and @last_kept(result) == 0
 
   @marks_made += 1
   @frames.push(Frame { serial: @marks_made, base: @height })
@@ -28,6 +32,7 @@ pub fn Stack.collect(edit self, start: Mark, edit results: [Ref]) {
   require @is_open(start)
   claim @keeps_below(old self, start)
   claim @is_open(start) and @base(start) == (old self).base(start)
+  claim @last_kept(start) == @height - @base(start)
   claim never allocates
 
   base = @frames[start.depth].base
@@ -38,7 +43,27 @@ pub fn Stack.collect(edit self, start: Mark, edit results: [Ref]) {
 
   kept = compact(edit @words[base..@height], base, edit results)
   @height = base + kept
+  @frames[start.depth].kept = kept
   @frames.truncate(start.depth + 1)  // A later starting point could now be inside an object.
+}
+
+// Collects if the area has grown by the policy's factor since its last collection, and says whether
+// it did. Call it once in each pass of a loop, with all that the next pass needs.
+pub fn Stack.collect_if_due(edit self, start: Mark, edit results: [Ref]) -> Bool {
+  require @is_open(start)
+  spec size = old @height - (old self).base(start)
+  spec has_grown = size * 100 >= (old self).last_kept(start) * old @policy.growth_factor.units
+
+  claim result == (has_grown and size > 0 and size >= old @policy.min_words)
+  claim if result { @last_kept(start) == @height - @base(start) }
+  claim if not result { identical(self, old self) and results == old results }
+  claim @keeps_below(old self, start)
+  claim @is_open(start) and @base(start) == (old self).base(start)
+
+  frame = @frames[start.depth]
+  if not @policy.is_due(@height - frame.base, frame.kept) { return false }
+  @collect(start, edit results)
+  true
 }
 
 // Ends a routine: collects its area, closes its mark, and returns the new Ref to its result.
@@ -71,6 +96,9 @@ pub fn Stack.discard(edit self, start: Mark) {
 
 // The stack's height when an open mark was made.
 pub spec fn Stack.base(self, start: Mark) -> Int { @frames.get(start.depth)?.base else 0 }
+
+// How many words an open mark's last collection kept, or 0 if it hasn't had one.
+pub spec fn Stack.last_kept(self, start: Mark) -> Int { @frames.get(start.depth)?.kept else 0 }
 
 // Every word that was below the starting point is still on the stack, where it was and unchanged.
 pub spec fn Stack.keeps_below(self, before: Stack, start: Mark) -> Bool {
