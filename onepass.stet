@@ -5,7 +5,7 @@
 
 pub module
 
-part memory/compaction, memory/marks
+part memory/compaction, memory/marks, series/linear
 
 import ./memory/layout { is_stamp, trailer_size }
 import ./memory/policy as policies

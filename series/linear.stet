@@ -1,0 +1,83 @@
+// The linear operations on series. Each adds only its result to the stack, and that has every
+// coefficient that its operands' precisions settle.
+
+part of onepass
+
+pub fn Stack.add(edit self, left: Ref, right: Ref) -> Ref {
+  @combine(left, right, (field, a, b) => field.add(a, b))
+}
+
+pub fn Stack.subtract(edit self, left: Ref, right: Ref) -> Ref {
+  @combine(left, right, (field, a, b) => field.subtract(a, b))
+}
+
+// Multiplies each coefficient by the factor.
+pub fn Stack.scale(edit self, series: Ref, factor: Int) -> Ref {
+  scalar = @field.scalar(@field.reduce(factor))
+  @derive(series, @size(series), (terms, edit out) => {
+    for exponent, term in terms { out[exponent] = scalar.times(term) }
+  })
+}
+
+// Keeps the first coefficients. It can't raise the precision, since the later ones are unknown.
+pub fn Stack.truncate(edit self, series: Ref, precision: Size) -> Ref {
+  require precision <= @size(series)
+
+  @derive(series, precision, (terms, edit out) => out.copy_from(terms[..precision]))
+}
+
+// Multiplies by q^places.
+pub fn Stack.shift(edit self, series: Ref, places: Size) -> Ref {
+  @derive(series, @size(series) + places, (terms, edit out) => {
+    out[..places].fill(0)
+    out[places..].copy_from(terms)
+  })
+}
+
+// The operator V, which takes f(q) to f(q^step).
+pub fn Stack.dilate(edit self, series: Ref, step: Size) -> Ref {
+  require step >= 1
+
+  @derive(series, @size(series) * step, (terms, edit out) => {
+    out.fill(0)
+    for exponent, term in terms { out[exponent * step] = term }
+  })
+}
+
+// The operator U, whose nth coefficient is the one at n * step.
+pub fn Stack.decimate(edit self, series: Ref, step: Size) -> Ref {
+  require step >= 1
+
+  @derive(series, @size(series).ceil_div(step), (terms, edit out) => {
+    for exponent in 0..out.size { out[exponent] = terms[exponent * step] }
+  })
+}
+
+// The operator q d/dq, which multiplies each coefficient by its exponent.
+pub fn Stack.theta(edit self, series: Ref) -> Ref {
+  field = @field
+  @derive(series, @size(series), (terms, edit out) => {
+    for exponent, term in terms { out[exponent] = field.multiply(term, field.reduce(exponent)) }
+  })
+}
+
+// Makes a series from another's coefficients.
+inline fn Stack.derive(
+  edit self,
+  series: Ref,
+  precision: Size,
+  fill: fn([Int], edit [Int]),
+) -> Ref {
+  terms = @payload(series, :series)
+  @push(:series, precision, (older, edit out) => fill(terms.of(older), edit out))
+}
+
+// Makes a series from two others, a coefficient at a time.
+inline fn Stack.combine(edit self, left: Ref, right: Ref, term: fn(Field, Int, Int) -> Int) -> Ref {
+  field = @field
+  (a, b) = (@payload(left, :series), @payload(right, :series))
+  @push(:series, min(a.size, b.size), (older, edit out) => {
+    (left_terms, right_terms) = (a.of(older)[..out.size], b.of(older)[..out.size])
+    for at in 0..out.size { out[at] = term(field, left_terms[at], right_terms[at]) }
+  })
+}

@@ -1,0 +1,45 @@
+import onepass { Stack }
+
+test "a sum or a difference has the lower of the two precisions" {
+  var stack = Stack.new(7)
+  (long, short) = (stack.series([1, 5, 6, 2]), stack.series([3, 4, 1]))
+  (sum, difference) = (stack.add(long, short), stack.subtract(short, long))
+  expect stack.coefficients(sum) == [4, 2, 0] and stack.coefficients(difference) == [2, 6, 2]
+}
+
+test "each operator gives its result, though it's written over old debris" {
+  var stack = Stack.new(5)
+  f = stack.series([1, 2, 3, 4, 1, 2, 3])
+  start = stack.mark()
+  _ = stack.series_by(200, _ => 4)
+  stack.discard(start)
+
+  short = stack.truncate(f, 2)
+  results = [
+    stack.scale(f, -1),
+    stack.shift(short, 2),
+    stack.dilate(short, 3),
+    stack.decimate(f, 3),
+    stack.theta(f),
+  ]
+  expect stack.coefficients(short) == [1, 2]
+  expect stack.coefficients(results[0]) == [4, 3, 2, 1, 4, 3, 2]
+  expect stack.coefficients(results[1]) == [0, 0, 1, 2]
+  expect stack.coefficients(results[2]) == [1, 0, 0, 2, 0, 0]
+  expect stack.coefficients(results[3]) == [1, 4, 3]
+  expect stack.coefficients(results[4]) == [0, 2, 1, 2, 4, 0, 3]
+  expect stack.coefficients(f) == [1, 2, 3, 4, 1, 2, 3]
+}
+
+test "a series with no known coefficients gives others like it" {
+  var stack = Stack.new(5)
+  f = stack.series([])
+  results = [
+    stack.add(f, f),
+    stack.scale(f, 2),
+    stack.dilate(f, 2),
+    stack.decimate(f, 2),
+    stack.theta(f),
+  ]
+  expect results.all(series => stack.size(series) == 0)
+}
