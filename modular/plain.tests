@@ -8,3 +8,13 @@ pub const primes = [
 
 pub fn times(a: Int, b: Int, prime: Int) -> Int { Int(i128(a) * b % prime) }
 pub fn plus(a: Int, b: Int, prime: Int) -> Int { Int((i128(a) + b) % prime) }
+
+// The coefficient of x^exponent in the product of two polynomials.
+pub fn product_term(a: [Int], b: [Int], exponent: Int, prime: Int) -> Int {
+  var sum = 0
+  for index, term in a {
+    if b.get(exponent - index) is some(other) { sum = plus(sum, times(term, other, prime), prime) }
+  }
+
+  sum
+}
