@@ -5,11 +5,12 @@
 
 pub module
 
-part memory/compaction, memory/marks, series/linear
+part memory/compaction, memory/marks, series/linear, series/products
 
 import ./memory/layout { is_stamp, trailer_size }
 import ./memory/policy as policies
 import ./modular/field { Field }
+import ./modular/product { Multiplier }
 
 pub type Kind = layout.Kind
 pub type Policy = policies.Policy
@@ -23,6 +24,7 @@ pub Ref is Equal
 
 pub type Stack {
   field: Field,
+  multiplier: Multiplier,
   pub readonly policy: Policy,
   words: List<Int> = [],  // Those from `height` on are free, and are kept for later objects.
   pub readonly height: Size = 0,  // How many words of 8 bytes the objects take.
@@ -40,7 +42,7 @@ pub NotPrime is Shown {
 // Makes an empty stack, whose numbers and coefficients are taken modulo the prime.
 pub fn Stack.new(prime: Int, policy: Policy = Policy {}) -> Stack fails NotPrime {
   field = Field.modulo(prime) else fail NotPrime { modulus: prime }
-  Stack { field, policy }
+  Stack { field, multiplier: Multiplier.new(field), policy }
 }
 
 pub fn Stack.prime(self) -> Int { @field.prime }
@@ -118,14 +120,18 @@ fn Stack.check(self, object: Ref) {
   if not @has(object) { panic("stale Ref: its object was moved or freed") }
 }
 
-// Adds an object. `fill` is given the older objects' words, and has to set all of the payload,
-// since that may hold what a freed object left.
+// Adds an object. `fill` is given the older objects' words, and sets all of the payload.
 inline fn Stack.push(edit self, kind: Kind, size: Size, fill: fn([Int], edit [Int])) -> Ref {
   start = @height
-  address = start + size
-  @words.grow_to(address + trailer_size, 0)
-  fill(@words[..start], edit @words[start..address])
+  object = @allocate(kind, size)
+  fill(@words[..start], edit @words[start..object.address])
+  object
+}
 
+// Adds an object whose payload the caller has to set, since it may hold what a freed object left.
+fn Stack.allocate(edit self, kind: Kind, size: Size) -> Ref {
+  address = @height + size
+  @words.grow_to(address + trailer_size, 0)
   @last_stamp -= 1
   @words[address] = @last_stamp
   @words[address + 1] = layout.shape(kind, size)

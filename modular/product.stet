@@ -66,6 +66,21 @@ pub fn Multiplier.multiply(edit self, left: [Int], right: [Int], skip: Size, edi
   }
 }
 
+// Sets `out` to the inverse of a series with a nonzero constant term, by Newton's method: if
+// f g = 1 + x^n e, then g - x^n g e is right to twice as many terms.
+pub fn Multiplier.invert(edit self, terms: [Int], edit out: [Int]) {
+  require out.size == terms.size
+
+  out[0] = @field.inverse(terms[0])
+  for step in 0..(out.size - 1).bit_width() {
+    known = 1 << step
+    var error = List.filled(min(known, out.size - known), 0)
+    @multiply(terms, out[..known], known, edit error)
+    for edit term in error { term = @field.subtract(0, term) }
+    @multiply(out[..known], error, 0, edit out[known..known + error.size])
+  }
+}
+
 fn without_trailing_zeros(terms: [Int]) -> [Int] {
   last = terms.find_last_where(term => term != 0) else return terms[..0]
   terms[..last + 1]

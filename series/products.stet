@@ -1,0 +1,71 @@
+// Products, powers and inverses of series. Each leaves only its result on the stack.
+
+part of onepass
+
+pub data NotInvertible {}
+
+pub NotInvertible is Shown {
+  fn text(self) -> Text {
+    "a series can't be inverted unless it has a nonzero constant term"
+  }
+}
+
+// The product has the lower of the two precisions.
+pub fn Stack.multiply(edit self, left: Ref, right: Ref) -> Ref {
+  (a, b) = (@payload(left, :series), @payload(right, :series))
+  @push_product(min(a.size, b.size), (edit multiplier, older, edit out) => {
+    multiplier.multiply(a.of(older), b.of(older), 0, edit out)
+  })
+}
+
+// Any series to the power 0 is 1. For a negative power, take the inverse first.
+pub fn Stack.power(edit self, series: Ref, exponent: Int) -> Ref {
+  require @kind(series) == :series, exponent >= 0
+
+  if exponent == 0 { return @series_by(@size(series), at => Int(at == 0)) }
+
+  start = @mark()
+  var power = [series]
+  for bit in reverse 0..exponent.bit_width() - 1 {
+    power[0] = @multiply(power[0], power[0])
+    if ((exponent >> bit) & 1) == 1 { power[0] = @multiply(power[0], series) }
+    _ = @collect_if_due(start, edit power)
+  }
+
+  @finish(start, power[0])
+}
+
+// Returns 1 / series, to the same precision.
+pub fn Stack.inverse(edit self, series: Ref) -> Ref fails NotInvertible {
+  if not @is_invertible(series) { fail NotInvertible {} }
+
+  terms = @payload(series, :series)
+  @push_product(terms.size, (edit multiplier, older, edit out) => {
+    multiplier.invert(terms.of(older), edit out)
+  })
+}
+
+// The quotient has the lower of the two precisions.
+pub fn Stack.divide(edit self, dividend: Ref, divisor: Ref) -> Ref fails NotInvertible {
+  // Failing later would leave a mark open.
+  if not @is_invertible(divisor) { fail NotInvertible {} }
+
+  start = @mark()
+  @finish(start, @multiply(dividend, @inverse(divisor)))
+}
+
+fn Stack.is_invertible(self, series: Ref) -> Bool {
+  @coefficients(series).first() is some(constant) and constant != 0
+}
+
+// Adds a series as `push` does, and lends `fill` the multiplier too.
+inline fn Stack.push_product(
+  edit self,
+  precision: Size,
+  fill: fn(edit Multiplier, [Int], edit [Int]),
+) -> Ref {
+  start = @height
+  series = @allocate(:series, precision)
+  fill(edit @multiplier, @words[..start], edit @words[start..series.address])
+  series
+}
