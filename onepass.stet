@@ -12,6 +12,9 @@ import ./memory/policy as policies
 import ./modular/field { Field }
 import ./modular/product { Multiplier }
 
+// The stack grows by this much more than it needs, so that most small objects find room.
+const spare_words = 1024
+
 pub type Kind = layout.Kind
 pub type Policy = policies.Policy
 pub type Factor = policies.Factor
@@ -28,7 +31,8 @@ pub type Stack {
   pub readonly policy: Policy,
   words: List<Int> = [],  // Those from `height` on are free, and are kept for later objects.
   pub readonly height: Size = 0,  // How many words of 8 bytes the objects take.
-  last_stamp: Int = 0,  // It counts down, since stamps are negative.
+  pub readonly peak_height: Size = 0,
+  last_stamp: Int = 0,       // It counts down, since stamps are negative.
   frames: List<Frame> = [],  // There's one for each open mark, oldest first.
   marks_made: Int = 0,
 } where height <= words.size
@@ -46,9 +50,6 @@ pub fn Stack.new(prime: Int, policy: Policy = Policy {}) -> Stack fails NotPrime
 }
 
 pub fn Stack.prime(self) -> Int { @field.prime }
-
-// The greatest height that the stack has had.
-pub fn Stack.peak_height(self) -> Size { @words.size }
 
 // Makes a number, which is the value modulo the prime.
 pub fn Stack.number(edit self, value: Int) -> Ref {
@@ -131,10 +132,13 @@ inline fn Stack.push(edit self, kind: Kind, size: Size, fill: fn([Int], edit [In
 // Adds an object whose payload the caller has to set, since it may hold what a freed object left.
 fn Stack.allocate(edit self, kind: Kind, size: Size) -> Ref {
   address = @height + size
-  @words.grow_to(address + trailer_size, 0)
+  end = address + trailer_size
+  if end > @words.size { @words.grow_to(end + spare_words, 0) }
+
   @last_stamp -= 1
   @words[address] = @last_stamp
   @words[address + 1] = layout.shape(kind, size)
-  @height = address + trailer_size
+  @height = end
+  @peak_height = max(@peak_height, end)
   Ref { address, stamp: @last_stamp }
 }

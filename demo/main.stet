@@ -45,7 +45,7 @@ fn main() {
   prime = 1_000_000_007
   var stack = Stack.new(prime)
   delta = delta_by_product(edit stack)
-  Console.print("The product peaked at {stack.peak_height()} words, and left {stack.height}.")
+  Console.print("The product peaked at {stack.peak_height} words, and left {stack.height}.")
 
   tau = stack.coefficients(delta)[1..8]
     .map(term => if term > prime / 2 { term - prime } else { term })

@@ -45,6 +45,7 @@ pub fn Multiplier.new(field: Field, thresholds: Thresholds = Thresholds {}) -> M
 }
 
 // Sets `out` to the product's coefficients, starting with that of x^skip.
+// allow(may-not-terminate): each level of the recursion halves the longer factor.
 pub fn Multiplier.multiply(edit self, left: [Int], right: [Int], skip: Size, edit out: [Int]) {
   a = without_trailing_zeros(left.first_items(skip + out.size))
   b = without_trailing_zeros(right.first_items(skip + out.size))
@@ -147,7 +148,7 @@ fn Multiplier.multiply_by_transforms(
   var weight = 1
   for row in 0..plan.count {
     edit transform = @transforms[plan.first + row]
-    convolve(edit transform, a, b, edit @scratch[row * size..(row + 2) * size])
+    convolve(@field, edit transform, a, b, edit @scratch[row * size..(row + 2) * size])
 
     start = row * size + skip
     @scratch[..start + out.size].edit_split(start, (edit digits, edit remainders) => {
@@ -162,22 +163,28 @@ fn Multiplier.multiply_by_transforms(
 }
 
 // Leaves the cyclic product in the first half of `rows`.
-fn convolve(edit transform: Transform, a: [Int], b: [Int], edit rows: [u32]) {
+fn convolve(field: Field, edit transform: Transform, a: [Int], b: [Int], edit rows: [u32]) {
   size = rows.size / 2
-  load_residues(transform.modulus, a, edit rows[..size])
+  load_residues(field, transform.modulus, a, edit rows[..size])
   transform.evaluate(edit rows[..size])
   if a == b {
     rows.copy_items(0, size, size)
   } else {
-    load_residues(transform.modulus, b, edit rows[size..])
+    load_residues(field, transform.modulus, b, edit rows[size..])
     transform.evaluate(edit rows[size..])
   }
 
   transform.multiply(edit rows[..size], rows[size..])
 }
 
-simd fn load_residues(modulus: Modulus, terms: [Int], edit row: [u32]) {
+simd fn load_residues(field: Field, modulus: Modulus, terms: [Int], edit row: [u32]) {
   require terms.size <= row.size
+
+  row[terms.size..].fill(0)
+  if field.prime <= modulus.prime {
+    for at, term in terms { row[at] = u32(term) }
+    return
+  }
 
   low_weight = modulus.scaled(1)
   high_weight = modulus.scaled(low_weight)
@@ -185,8 +192,6 @@ simd fn load_residues(modulus: Modulus, terms: [Int], edit row: [u32]) {
     low = modulus.multiply(u32.wrap(term), low_weight)
     row[at] = modulus.add(low, modulus.multiply(u32.wrap(term >> 32), high_weight))
   }
-
-  row[terms.size..].fill(0)
 }
 
 // Takes an earlier prime's digit from each remainder, and divides by that prime.

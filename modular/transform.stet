@@ -79,6 +79,8 @@ simd fn multiply_values(modulus: Modulus, edit values: [u32], others: [u32], cor
 
 // Recursing finishes one half before it starts the other, so most levels run in a cache.
 simd fn split_block(modulus: Modulus, roots: [u32], edit values: [u32], block: Size) {
+  decreases values.size
+
   half = values.size / 2
   if values.size > leaf_size {
     sweep(modulus, :split, roots[block..], edit values, half)
@@ -98,6 +100,8 @@ simd fn split_block(modulus: Modulus, roots: [u32], edit values: [u32], block: S
 }
 
 simd fn join_block(modulus: Modulus, roots: [u32], edit values: [u32], block: Size) {
+  decreases values.size
+
   half = values.size / 2
   if values.size > leaf_size {
     join_block(modulus, roots, edit values[..half], 2 * block)

@@ -34,7 +34,7 @@ test "a big result isn't copied at every step, even if each step is a routine of
     collections += Int(stack.collect_if_due(start, edit results))
   }
 
-  expect collections == 10 and stack.peak_height() < 6010
+  expect collections == 10 and stack.peak_height < 6010
   expect stack.coefficients(results[0]) == List.filled_by(2998, exponent => exponent % 101)
 }
 

@@ -42,7 +42,7 @@ test "a huge power takes the room of only a few series" {
   var stack = Stack.new(9_223_372_036_854_775_783, Policy { min_words: 0 })
   power = stack.power(stack.series_by(98, exponent => 7 - exponent), stack.prime())
   expect stack.coefficients(power) == [7] + List.filled(97, 0)
-  expect stack.peak_height() == 4 * 100
+  expect stack.peak_height == 4 * 100
 }
 
 test "a series with no constant term is refused, and nothing changes" {
