@@ -1,0 +1,102 @@
+// Checks the built package at full size, against answers that don't come from it.
+
+import onepass { Stack }
+import random
+
+fn times(a: Int, b: Int, prime: Int) -> Int { Int(i128(a) * b % prime) }
+fn plus(a: Int, b: Int, prime: Int) -> Int { Int((i128(a) + b) % prime) }
+
+// Each term's value when q is the point.
+fn terms_at(coefficients: [Int], point: Int, prime: Int) -> List<Int> {
+  var terms = List<Int>(), power = 1
+  for coefficient in coefficients {
+    terms.push(times(coefficient, power, prime))
+    power = times(power, point, prime)
+  }
+
+  terms
+}
+
+// A truncated product's value at a point takes linear time, and depends on every coefficient.
+fn check_product(prime: Int, precision: Size) {
+  var stack = Stack.new(prime), rng = random.new(1)
+  left = stack.series_by(precision, _ => rng.below(prime))
+  right = stack.series_by(precision, _ => prime - 1 - rng.below(2))
+  product = stack.multiply(left, right)
+
+  point = 2 + rng.below(prime - 2)
+  a = terms_at(stack.coefficients(left), point, prime)
+  b = terms_at(stack.coefficients(right), point, prime)
+  var actual = 0, expected = 0, b_so_far = 0
+  for exponent, term in terms_at(stack.coefficients(product), point, prime) {
+    actual = plus(actual, term, prime)
+    b_so_far = plus(b_so_far, b[exponent], prime)
+    expected = plus(expected, times(a[precision - 1 - exponent], b_so_far, prime), prime)
+  }
+
+  if stack.size(product) != precision or actual != expected { panic("a long product is wrong") }
+}
+
+// Euler's series ∏ (1 - q^n), by the pentagonal number theorem.
+fn euler_terms(precision: Size) -> List<Int> {
+  var terms = List.filled(precision, 0)
+  for k in -precision..precision {
+    if edit terms.get(k * (3 * k - 1) / 2) is some(term) {
+      term = if k % 2 == 0 { 1 } else { -1 }
+    }
+  }
+
+  terms
+}
+
+// τ(n) is σ11(n) modulo 691.
+fn check_tau(precision: Size) {
+  var stack = Stack.new(691), sigma = List.filled(precision, 0)
+  delta = stack.shift(stack.power(stack.series(euler_terms(precision - 1)), 24), 1)
+  for divisor in 1..precision {
+    var power = 1
+    for _ in 0..11 { power = power * divisor % 691 }
+    for multiple in 1..=(precision - 1) / divisor { sigma[multiple * divisor] += power }
+  }
+
+  if stack.coefficients(delta) != sigma.map(sum => sum % 691) { panic("a long power is wrong") }
+}
+
+// The number of partitions of 11n + 6 is a multiple of 11.
+fn check_partitions(precision: Size) {
+  var stack = Stack.new(11)
+  inverse = stack.inverse(stack.series(euler_terms(precision)))
+  counts = stack.coefficients(inverse)
+  if counts[200] != 3_972_999_029_388 % 11 { panic("a long inverse starts wrongly") }
+  for n in 6..precision by 11 {
+    if counts[n] != 0 { panic("a long inverse is wrong") }
+  }
+}
+
+fn check_chain(length: Size) {
+  var stack = Stack.new(1_000_000_007)
+  start = stack.mark()
+  var kept = [stack.list([])]
+  for step in 0..length {
+    _ = stack.list(kept)
+    kept[0] = stack.list([stack.number(step), kept[0]])
+    _ = stack.collect_if_due(start, edit kept)
+  }
+
+  var chain = stack.finish(start, kept[0])
+  if stack.height != 2 + 7 * length { panic("a long chain kept some debris") }
+  for step in reverse 0..length {
+    if stack.value(stack.item(chain, 0)) != step { panic("a long chain lost a number") }
+    chain = stack.item(chain, 1)
+  }
+}
+
+fn main() {
+  for prime in [65_537, 998_244_353, 1_000_000_007, 9_223_372_036_854_775_783] {
+    check_product(prime, 1_000_000)
+  }
+
+  check_tau(1_000_000)
+  check_partitions(1_000_000)
+  check_chain(3_000_000)
+}
