@@ -51,7 +51,8 @@ pub fn Stack.divide(edit self, dividend: Ref, divisor: Ref) -> Ref fails NotInve
   if not @is_invertible(divisor) { fail NotInvertible {} }
 
   start = @mark()
-  @finish(start, @multiply(dividend, @inverse(divisor)))
+  needed = @truncate(divisor, @size(dividend).clamp(1, @size(divisor)))
+  @finish(start, @multiply(dividend, @inverse(needed)))
 }
 
 fn Stack.is_invertible(self, series: Ref) -> Bool {

@@ -60,3 +60,10 @@ test "the inverse of 1 - q - q^2 has the Fibonacci numbers" {
   inverse = stack.inverse(stack.series([1, -1, -1, 0, 0, 0, 0, 0, 0][..precision]))
   expect stack.coefficients(inverse) == [1, 1, 2, 3, 5, 8, 13, 21, 34][..precision]
 }
+
+test "a short quotient doesn't invert all of a long divisor" {
+  var stack = Stack.new(7)
+  precision = each(0..=3)
+  quotient = stack.divide(stack.series([1, 0, 0][..precision]), stack.series_by(1000, _ => 1))
+  expect stack.coefficients(quotient) == [1, 6, 0][..precision] and stack.peak_height < 1100
+}
