@@ -12,3 +12,12 @@
 5. An automatic collection runs only after my area has grown by my factor since its last collection.
 6. A reference that I forgot to keep never gives me some other object's data.
 7. Every coefficient that the arithmetic gives me is exact, whatever the prime and the length.
+
+## Other rules
+- Collecting, finishing or discarding a mark closes every later mark. So a routine that fails without closing its own is cleaned up by its caller's next collection.
+- A mark that has never been collected counts as having kept nothing, so its first automatic collection waits only for `min_words`. An explicit `collect` counts as its last collection too.
+- A result that's older than the starting point is handed back as it is, unchecked, since checking would read it.
+- Kept objects keep their order, and a Ref stays good if its object didn't have to move.
+- A product's precision isn't raised when a factor starts with zeros. There are no negative exponents, so dividing by a series with no constant term fails, even if the quotient would be a power series.
+- The first power of a series is that same object, and not a copy.
+- Freed words and the scratch space for products are kept for reuse, and go back to the system when the Stack is dropped. `height` doesn't count the scratch space.
