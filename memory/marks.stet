@@ -55,6 +55,7 @@ pub fn Stack.collect_if_due(edit self, start: Mark, edit results: [Ref]) -> Bool
   spec has_grown = size * 100 >= (old self).last_kept(start) * old @policy.growth_factor.units
 
   claim result == (has_grown and size > 0 and size >= old @policy.min_words)
+  claim if result { Stack.collect called }
   claim if result { @last_kept(start) == @height - @base(start) }
   claim if not result { identical(self, old self) and results == old results }
   claim @keeps_below(old self, start)
