@@ -11,6 +11,7 @@ import ./memory/layout { is_stamp, trailer_size }
 import ./memory/policy as policies
 import ./modular/field { Field }
 import ./modular/product { Multiplier }
+import ./modular/termwise
 
 // The stack grows by this much more than it needs, so that most small objects find room.
 const spare_words = 1024
@@ -74,9 +75,11 @@ pub fn Stack.series(edit self, coefficients: [Int]) -> Ref {
 // Makes a series from a function that gives the coefficient for each exponent, in rising order.
 pub fn Stack.series_by(edit self, precision: Size, coefficient: fn(Int) -> Int) -> Ref {
   field = @field
-  @push(:series, precision, (_, edit payload) => {
-    for exponent in 0..payload.size { payload[exponent] = field.reduce(coefficient(exponent)) }
-  })
+  @push(
+    :series,
+    precision,
+    (_, edit payload) => termwise.generate(field, edit payload, coefficient),
+  )
 }
 
 // Says whether a Ref is still good, which it is until its object is moved or freed.

@@ -1,12 +1,17 @@
 // Arithmetic modulo a prime. A residue is an Int from 0 up to the prime, and every method but
-// `reduce` takes residues.
+// `reduce` and `times` takes residues.
 
-pub type Field { pub readonly prime: Int } where prime >= 2
+import ./rows { nearest }
+
+pub type Field { pub readonly prime: Int, pub readonly reciprocal: F64, pub readonly one: Scalar }
+  where prime >= 2
 
 // Returns none if the number isn't a prime.
 pub fn Field.modulo(number: Int) -> Field? {
   if number < 2 { return none }
-  field = Field { prime: number }
+  reciprocal = 1.0 / F64(number)
+  one = Scalar.new(1, (1 << 32) % number, reciprocal)
+  field = Field { prime: number, reciprocal, one }
   if witnesses.all(base => field.passes_strong_test(base)) { field } else { none }
 }
 
@@ -33,16 +38,20 @@ pub fn Field.reduce(self, number: Int) -> Int {
   if 0 <= number < @prime { number } else { number.floor_mod(@prime) }
 }
 
+// Here and in `subtract`, a difference that goes below zero wraps to a large number, so `min` picks
+// whichever of two candidates is in range, with no branch.
 pub inline fn Field.add(self, a: Int, b: Int) -> Int {
-  claim if 0 <= a < @prime and 0 <= b < @prime { result == (a + b) % @prime }
+  tested claim if 0 <= a < @prime and 0 <= b < @prime { result == (a + b) % @prime }
 
-  @subtract(a, @prime - b)  // With a large prime, a + b wouldn't fit.
+  sum = u64.wrap(a) +% u64.wrap(b)
+  Int.wrap(min(sum, sum -% u64(@prime)))
 }
 
 pub inline fn Field.subtract(self, a: Int, b: Int) -> Int {
-  claim if 0 <= a < @prime and 0 <= b < @prime { result == (a - b).floor_mod(@prime) }
+  tested claim if 0 <= a < @prime and 0 <= b < @prime { result == (a - b).floor_mod(@prime) }
 
-  a - b + if a < b { @prime } else { 0 }
+  difference = u64.wrap(a) -% u64.wrap(b)
+  Int.wrap(min(difference, difference +% u64(@prime)))
 }
 
 pub fn Field.multiply(self, a: Int, b: Int) -> Int {
@@ -68,17 +77,30 @@ pub fn Field.inverse(self, residue: Int) -> Int {
   @power(residue, @prime - 2)
 }
 
-// A residue that's been prepared, by Shoup's method, so that multiplying by it needs no division.
-pub type Scalar { value: u64, quotient: u64, prime: u64 }
-
-pub fn Field.scalar(self, residue: Int) -> Scalar {
-  (quotient, _) = u64(residue).div_wide(0, u64(@prime))
-  Scalar { value: u64(residue), quotient, prime: u64(@prime) }
+// Returns the residue of a number of any size, given its low 64 bits and its quotient by the prime.
+// The quotient has to be less than 2^51, and right to within a half. What's left is then nearer to
+// zero than the prime is, so the low bits hold all of it.
+pub inline fn Field.settle(self, low_bits: Int, quotient: F64) -> Int {
+  remainder = u64.wrap(low_bits -% nearest(quotient) *% @prime)
+  Int.wrap(min(remainder, remainder +% u64(@prime)))
 }
 
-// The number can't be negative, but needn't be less than the prime.
-pub inline fn Scalar.times(self, number: Int) -> Int {
-  // The estimated quotient is at most one too small, so the low 64 bits hold all of the remainder.
-  remainder = u64(number) *% @value -% u64(number).mul_high(@quotient) *% @prime
-  Int(min(remainder, remainder -% @prime))
+// A residue that's been prepared so that vectors can multiply by it. `high` is the residue of 2^32
+// times it, and each ratio is to the prime.
+pub data Scalar { low: Int, high: Int, low_ratio: F64, high_ratio: F64 }
+
+fn Scalar.new(low: Int, high: Int, reciprocal: F64) -> Scalar {
+  Scalar { low, high, low_ratio: F64(low) * reciprocal, high_ratio: F64(high) * reciprocal }
+}
+
+pub inline fn Field.scalar(self, residue: Int) -> Scalar {
+  high = @settle(residue <<% 32, F64(residue) * @reciprocal * 4_294_967_296.0)
+  Scalar.new(residue, high, @reciprocal)
+}
+
+// Multiplies any Int by the scalar. Taking it in halves keeps the quotient below 2^33.
+pub inline fn Field.times(self, scalar: Scalar, number: Int) -> Int {
+  (low, high) = (number & 0xffff_ffff, number >> 32)
+  quotient = F64(low).mul_add(scalar.low_ratio, F64(high) * scalar.high_ratio)
+  @settle(low *% scalar.low +% high *% scalar.high, quotient)
 }

@@ -20,12 +20,16 @@ test "it agrees with arithmetic on wide integers" (seed: u32) {
     residues = [0, 1, prime / 2, prime - 1, rng.below(prime), rng.below(prime)]
     for a in residues {
       expect if a != 0 { plain.times(a, field.inverse(a), prime) == 1 }
-      expect field.scalar(a).times(Int.max_value()) == plain.times(a, Int.max_value(), prime)
+      for number in [Int.max_value(), Int.min_value(), -1] {
+        expect field.times(field.scalar(a), number)
+          == plain.times(a, number.floor_mod(prime), prime)
+      }
+
       for b in residues {
         expect field.add(a, b) == plain.plus(a, b, prime)
         expect field.subtract(a, b) == plain.plus(a, prime - b, prime)
         expect field.multiply(a, b) == plain.times(a, b, prime)
-        expect field.scalar(a).times(b) == plain.times(a, b, prime)
+        expect field.times(field.scalar(a), b) == plain.times(a, b, prime)
       }
     }
   }

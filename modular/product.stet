@@ -206,5 +206,5 @@ fn add_digits(field: Field, edit out: [Int], digits: [u32], weight: Int) {
   require digits.size == out.size
 
   scalar = field.scalar(weight)
-  for at, digit in digits { out[at] = field.add(out[at], scalar.times(digit)) }
+  for at, digit in digits { out[at] = field.add(out[at], field.times(scalar, digit)) }
 }

@@ -4,18 +4,21 @@
 part of onepass
 
 pub fn Stack.add(edit self, left: Ref, right: Ref) -> Ref {
-  @combine(left, right, (field, a, b) => field.add(a, b))
+  @combine(left, right, (field, a, b, edit out) => termwise.add(field, a, b, edit out))
 }
 
 pub fn Stack.subtract(edit self, left: Ref, right: Ref) -> Ref {
-  @combine(left, right, (field, a, b) => field.subtract(a, b))
+  @combine(left, right, (field, a, b, edit out) => termwise.subtract(field, a, b, edit out))
 }
 
 // Multiplies each coefficient by the factor.
 pub fn Stack.scale(edit self, series: Ref, factor: Int) -> Ref {
-  scalar = @field.scalar(@field.reduce(factor))
+  field = @field
+  scalar = field.scalar(field.reduce(factor))
   @derive(series, @size(series), (terms, edit out) => {
-    for exponent, term in terms { out[exponent] = scalar.times(term) }
+    termwise.share(edit out, (start, edit piece) => {
+      termwise.scale(field, terms[start..start + piece.size], scalar, edit piece)
+    })
   })
 }
 
@@ -72,12 +75,19 @@ inline fn Stack.derive(
   @push(:series, precision, (older, edit out) => fill(terms.of(older), edit out))
 }
 
-// Makes a series from two others, a coefficient at a time.
-inline fn Stack.combine(edit self, left: Ref, right: Ref, term: fn(Field, Int, Int) -> Int) -> Ref {
+// Makes a series from two others. `fill` is given the same stretch of all three.
+inline fn Stack.combine(
+  edit self,
+  left: Ref,
+  right: Ref,
+  fill: pure fn(Field, [Int], [Int], edit [Int]),
+) -> Ref {
   field = @field
   (a, b) = (@payload(left, :series), @payload(right, :series))
   @push(:series, min(a.size, b.size), (older, edit out) => {
-    (left_terms, right_terms) = (a.of(older)[..out.size], b.of(older)[..out.size])
-    for at in 0..out.size { out[at] = term(field, left_terms[at], right_terms[at]) }
+    termwise.share(edit out, (start, edit piece) => {
+      end = start + piece.size
+      fill(field, a.of(older)[start..end], b.of(older)[start..end], edit piece)
+    })
   })
 }

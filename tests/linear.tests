@@ -1,4 +1,6 @@
 import onepass { Stack }
+import random
+import ../modular/plain
 
 test "a sum or a difference has the lower of the two precisions" {
   var stack = Stack.new(7)
@@ -42,4 +44,34 @@ test "a series with no known coefficients gives others like it" {
     stack.theta(f),
   ]
   expect results.all(series => stack.size(series) == 0)
+}
+
+fn expect_plain_answers(prime: Int, precision: Size, edit rng: random.Rng) {
+  extremes = [0, 1, -1, prime - 1, prime, Int.min_value(), Int.max_value()]
+  numbers = List.filled_by(precision, _ => {
+    if rng.below(2) == 0 { extremes[rng.below(extremes.size)] } else { rng.below(Int.max_value()) }
+  })
+
+  a = numbers.map(number => number.floor_mod(prime))
+  b = List.filled_by(precision + 1, _ => rng.below(prime))
+  var stack = Stack.new(prime)
+  (left, right) = (stack.series(numbers), stack.series(b))
+  (sum, difference) = (stack.add(left, right), stack.subtract(left, right))
+  multiple = stack.scale(left, b[0] - prime)
+
+  expect stack.coefficients(left) == a
+  expect stack.coefficients(sum) == List.filled_by(precision, at => plain.plus(a[at], b[at], prime))
+  expect stack.coefficients(difference)
+    == List.filled_by(precision, at => plain.plus(a[at], prime - b[at], prime))
+  expect stack.coefficients(multiple) == a.map(term => plain.times(term, b[0], prime))
+}
+
+test "sums, differences and multiples are the plain ones" (seed: u32) {
+  var rng = random.new(seed)
+  for prime in plain.primes { expect_plain_answers(prime, rng.below(40), edit rng) }
+}
+
+test "so are those that are long enough to be done in pieces" {
+  var rng = random.new(1)
+  expect_plain_answers(each(691, 9_223_372_036_854_775_783), 20_003, edit rng)
 }
