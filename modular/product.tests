@@ -1,59 +1,71 @@
 import random
 import ./plain
 
-fn Multiplier.expect_plain_product(edit self, a: [Int], b: [Int], skip: Size, count: Size) {
+// Both factors are padded with zeros to the count.
+fn Multiplier.expect_plain_product(edit self, a: [Int], b: [Int], count: Size) {
   var out = List.filled(count, -1)
-  @multiply(a, b, skip, edit out)
-  expect out == List.filled_by(count, at => plain.product_term(a, b, skip + at, @field.prime))
+  zeros = List.filled(count, 0)
+  @multiply(a.list() + zeros, b.list() + zeros, edit out)
+  expect out == List.filled_by(count, at => plain.product_term(a, b, at, @field.prime))
 }
 
-const methods = [
-  Thresholds {},
-  Thresholds { direct_terms: 1000 },
-  Thresholds { direct_terms: 0 },
-  Thresholds { direct_terms: 0, transform_size: tile_size },
-]
+// Its terms may be scarce, or near to zero, since those take other methods.
+fn any_terms(edit rng: random.Rng, prime: Int) -> List<Int> {
+  spread = if rng.below(2) == 0 { prime } else { 1 + (prime >> (1 + rng.below(63))) }
+  rarity = if rng.below(2) == 0 { 1 } else { 1 + rng.below(50) }
+  List.filled_by(rng.below(1 << rng.below(10)), _ => {
+    if rng.below(rarity) == 0 { (rng.below(spread) - spread / 2).floor_mod(prime) } else { 0 }
+  })
+}
 
-test "each method gives any stretch of the plain product" (seed: u32) {
+test "factors of any shape give the plain product" (seed: u32) {
   var rng = random.new(seed)
   prime = plain.primes[rng.below(plain.primes.size)]
-  for thresholds in methods {
-    var multiplier = Multiplier.new(try Field.modulo(prime), thresholds)
-    a = List.filled_by(rng.below(100), _ => rng.below(prime))
-    b = List.filled_by(rng.below(100), _ => rng.below(prime))
-    multiplier.expect_plain_product(a, b, rng.below(100), rng.below(120))
-    multiplier.expect_plain_product(a, a, 0, a.size)
+  var multiplier = Multiplier.new(try Field.modulo(prime))
+  for _ in 0..4 {
+    (a, b) = (any_terms(edit rng, prime), any_terms(edit rng, prime))
+    multiplier.expect_plain_product(a, b, rng.below(2 + a.size + b.size))
+    multiplier.expect_plain_product(a, a, a.size)
   }
 }
 
-test "the largest coefficients are exact, on either side of a transform's size" {
+// A transform treats prime - 1 as -1, so for that the largest is half of the prime.
+test "the largest coefficients are exact, on either side of each method's sizes" {
   prime = each(plain.primes)
-  var multiplier = Multiplier.new(try Field.modulo(prime), each(methods))
-  for size in [65, 0, 1, 32, 33, 63, 64] {
-    terms = List.filled(size, prime - 1)
-    multiplier.expect_plain_product(terms, terms, 0, 2 * size + 1)
+  largest = each(prime - 1, prime / 2)
+  var multiplier = Multiplier.new(try Field.modulo(prime))
+  for size in [65, 0, 1, 32, 33, 63, 64, 256, 257, 273, 274] {
+    terms = List.filled(size, largest)
+    multiplier.expect_plain_product(terms, terms, size)
+    if size <= 65 { multiplier.expect_plain_product(terms, terms, 2 * size + 1) }
   }
 }
 
-// Each prime is the largest of its width, so its sums come closest to what the plan allows for.
-test "enough helpers are used for a prime of every width" {
+// Each prime is the largest of its width, so its sums come closest to what a method allows for.
+test "a prime of every width is exact" {
   var number = Int.max_value() >> each(0..62)
   while Field.modulo(number) is none { number -= 1 }
-  var multiplier = Multiplier.new(try Field.modulo(number), Thresholds { direct_terms: 0 })
-  for size in [63, 127] {
-    terms = List.filled(size, number - 1)
-    multiplier.expect_plain_product(terms, terms, size - 1, 1)
+  var multiplier = Multiplier.new(try Field.modulo(number))
+  for largest in [number - 1, number / 2] {
+    square = plain.times(largest, largest, number)
+    for size in [32, 63, 127, 511] {
+      terms = List.filled(size, largest)
+      var out = List.filled(size, -1)
+      multiplier.multiply(terms, terms, edit out)
+      expect out == List.filled_by(size, at => plain.times(square, at + 1, number))
+    }
   }
 }
 
-test "the helpers rise, support the largest transform, and settle the bits that they should" {
-  largest = Thresholds {}.transform_size
-  expect helper_primes.is_sorted() and helpers.all(helper => supports(helper, largest))
-  expect helper_bits[4] >= 2 * 63 + largest.bit_width()
+test "a series times its inverse is 1" (seed: u32) {
+  var rng = random.new(seed)
+  prime = plain.primes[rng.below(plain.primes.size)]
+  var terms = [1 + rng.below(prime - 1)] + any_terms(edit rng, prime)
+  terms.grow_by(rng.below(600), 0)
 
-  var product = 1.0
-  for at, prime in helper_primes {
-    product *= F64(prime)
-    expect product > F64(2).powi(helper_bits[at])
+  var multiplier = Multiplier.new(try Field.modulo(prime)), inverse = List.filled(terms.size, -1)
+  multiplier.invert(terms, edit inverse)
+  for at in 0..terms.size {
+    expect plain.product_term(terms, inverse, at, prime) == Int(at == 0)
   }
 }

@@ -1,60 +1,53 @@
-// Cyclic convolution by the number-theoretic transform, modulo one prime below 2^31.
+// Cyclic products by the number-theoretic transform, modulo one prime below 2^48.
 //
 // A block of 2n values is a polynomial modulo x^2n - r^2. It splits into its remainders modulo
-// x^n - r and x^n + r, until only single values are left, and those can just be multiplied. At any
-// level, block k takes its r from `roots[k]`, and splits into blocks 2k and 2k + 1.
+// x^n - r and x^n + r. At any level, block k takes its r from `roots[k]`, and splits into blocks 2k
+// and 2k + 1. Splitting stops at blocks of `degree` values, which are multiplied directly. That's 4
+// or 6, so a transform's size can be a power of two or three times one.
+//
+// Values have to keep a size below 16 (see floats.stet). Each level of splitting adds a little over
+// 1/2, and a leaf has at most nine levels, so only the passes above it reduce. Joining doubles
+// them, so each pass reduces its one plain sum, and then none is above 2.7.
 
 import ./field { Field }
-import ./montgomery { Modulus }
+import ./floats { Factor, Modulus, Row, add_products, prime_limit, sum_offset }
+import ./rows { lanes, load, store }
 
-// The last three levels work on tiles of 8 blocks of 8 values, so no transform is smaller.
-pub const tile_size = 64
+// The last two levels work on tiles of 8 blocks, so no block that's passed in is smaller than this.
+pub const min_block_size = lanes * 4 * 4
 
-// A block of this size stays in the first-level cache through all of its remaining levels.
+// Two blocks of this size stay in the first-level cache through all of their remaining levels.
 const leaf_size = 2048
 
 pub type Transform {
   pub readonly field: Field,
   pub readonly modulus: Modulus,
-  roots: List<u32>,  // They're scaled, and are worked out as larger transforms need them.
+  roots: List<F64> = [1.0],  // They're worked out as larger transforms need them.
+  inverse_roots: List<F64> = [1.0],
 }
 
 pub fn Transform.new(field: Field) -> Transform {
-  modulus = Modulus.new(u32(field.prime))
-  Transform { field, modulus, roots: [modulus.scaled(1)] }
+  Transform { field, modulus: Modulus.new(field.prime) }
 }
 
-// Whether a field fits the lanes, and has the roots of unity for a transform of this size.
+// How many blocks a transform of this size ends with. Joining them multiplies the values by that.
+pub fn block_count(size: Size) -> Size {
+  if size.is_power_of_two() { size / 4 } else { size / 6 }
+}
+
+// Whether a field fits the floats, and has the roots of unity for a transform of this size.
 pub fn supports(field: Field, size: Size) -> Bool {
-  size >= tile_size and size.is_power_of_two() and field.prime < 1 << 31 and field.prime % size == 1
+  field.prime < prime_limit and field.prime % block_count(size) == 1
 }
 
-// Replaces a polynomial's coefficients by its values, in an order that only `multiply` need know.
-pub fn Transform.evaluate(edit self, edit values: [u32]) {
-  require supports(@field, values.size)
+// Works out the roots for a transform of this size.
+pub fn Transform.prepare(edit self, size: Size) {
+  require supports(@field, size)
 
-  @grow_roots(values.size / 2)
-  split_block(@modulus, @roots, edit values, 0)
-}
-
-// Takes two results of `evaluate`, and replaces the first by the coefficients of their product
-// modulo x^size - 1.
-pub fn Transform.multiply(self, edit values: [u32], others: [u32]) {
-  // Each level of joining doubles the values, and each multiplication divides them by 2^32.
-  inverse_size = @field.prime - (@field.prime - 1) / values.size
-  correction = @modulus.scaled(@modulus.scaled(u32(inverse_size)))
-  multiply_values(@modulus, edit values, others, correction)
-  join_block(@modulus, @roots, edit values, 0)
-
-  // Joining used the roots in place of their inverses, which saves a table but negates exponents.
-  values[1..].reverse()
-}
-
-fn Transform.grow_roots(edit self, count: Size) {
-  for _ in @roots.size.bit_width()..count.bit_width() {
-    known = @roots.size
-    step = @modulus.scaled(u32(root_of_unity(@field, 4 * known)))
-    for at in 0..known { @roots.push(@modulus.multiply(@roots[at], step)) }
+  for _ in @roots.size.bit_width()..(block_count(size) / 2).bit_width() {
+    root = root_of_unity(@field, 4 * @roots.size)
+    double_table(@modulus, edit @roots, root)
+    double_table(@modulus, edit @inverse_roots, @field.inverse(root))
   }
 }
 
@@ -69,171 +62,380 @@ fn root_of_unity(field: Field, order: Size) -> Int {
   panic("every odd prime has a non-square")
 }
 
-simd fn multiply_values(modulus: Modulus, edit values: [u32], others: [u32], correction: u32) {
-  require others.size == values.size
-
-  for at in 0..values.size {
-    values[at] = modulus.multiply(modulus.multiply(values[at], others[at]), correction)
-  }
+simd fn double_table(modulus: Modulus, edit roots: List<F64>, step: Int) {
+  factor = modulus.factor(modulus.reduce(F64(step)))
+  known = roots.size
+  roots.grow_by(known, 0.0)
+  roots.edit_split(known, (edit lower, edit upper) => {
+    for at in 0..known { upper[at] = modulus.reduce(modulus.times(factor, lower[at])) }
+  })
 }
 
-// Recursing finishes one half before it starts the other, so most levels run in a cache.
-simd fn split_block(modulus: Modulus, roots: [u32], edit values: [u32], block: Size) {
-  decreases values.size
+// The square root of -1 that the second level splits by.
+pub fn Transform.quarter_turn(self) -> F64 { @roots[1] }
 
-  half = values.size / 2
-  if values.size > leaf_size {
-    sweep(modulus, :split, roots[block..], edit values, half)
-    split_block(modulus, roots, edit values[..half], 2 * block)
-    split_block(modulus, roots, edit values[half..], 2 * block + 1)
-    return
-  }
-
-  for level in 0..(half / 8).bit_width() {
-    sweep(modulus, :split, roots[block << level..], edit values, half >> level)
-  }
-
-  tiles = values.size / tile_size
-  for tile in 0..tiles {
-    split_tile(modulus, roots, edit values.chunk(tile, tile_size), block * tiles + tile)
-  }
-}
-
-simd fn join_block(modulus: Modulus, roots: [u32], edit values: [u32], block: Size) {
-  decreases values.size
-
-  half = values.size / 2
-  if values.size > leaf_size {
-    join_block(modulus, roots, edit values[..half], 2 * block)
-    join_block(modulus, roots, edit values[half..], 2 * block + 1)
-    sweep(modulus, :join, roots[block..], edit values, half)
-    return
-  }
-
-  tiles = values.size / tile_size
-  for tile in 0..tiles {
-    join_tile(modulus, roots, edit values.chunk(tile, tile_size), block * tiles + tile)
-  }
-
-  for level in reverse 0..(half / 8).bit_width() {
-    sweep(modulus, :join, roots[block << level..], edit values, half >> level)
-  }
-}
-
-type Direction = split | join
-
-inline fn butterfly(
-  modulus: Modulus,
-  direction: Direction,
-  low: u32,
-  high: u32,
-  root: u32,
-) -> (u32, u32) {
-  match direction {
-    :split => {
-      turned = modulus.multiply(high, root)
-      (modulus.add(low, turned), modulus.subtract(low, turned))
+// Replaces a block's coefficients by the form that `multiply` takes for its other factor.
+pub fn Transform.evaluate(self, edit values: [F64], block: Size) {
+  if values.size <= leaf_size {
+    split_leaf(self, edit values, block)
+    if values.size.is_power_of_two() {
+      evaluate_tiles<4>(self, edit values, block)
+    } else {
+      evaluate_tiles<6>(self, edit values, block)
     }
-    :join => (modulus.add(low, high), modulus.multiply(low -% high +% modulus.prime, root))
+
+    return
   }
+
+  split_large(self, edit values, block)
+  quarter = values.size / 4
+  for at in 0..4 { @evaluate(edit values.chunk(at, quarter), 4 * block + at) }
 }
 
-// Does one level, on blocks whose halves are a whole number of vectors.
+// Multiplies a block's polynomial by one that `evaluate` gave, or by itself if that's empty.
+// Recursing finishes one quarter before it starts the next, so most levels run in a cache.
+pub fn Transform.multiply(self, edit values: [F64], others: [F64], block: Size) {
+  if values.size <= leaf_size {
+    split_leaf(self, edit values, block)
+    if values.size.is_power_of_two() {
+      multiply_tiles<4>(self, edit values, others, block)
+    } else {
+      multiply_tiles<6>(self, edit values, others, block)
+    }
+
+    join_leaf(self, edit values, block)
+    return
+  }
+
+  split_large(self, edit values, block)
+  quarter = values.size / 4
+  for at in 0..4 {
+    @multiply(edit values.chunk(at, quarter), others.chunk(at, others.size / 4), 4 * block + at)
+  }
+
+  join_large(self, edit values, block)
+}
+
+type Four = (F64, F64, F64, F64)
+
+// The roots for two levels: a block's own, and those of its two halves.
+data Turns { whole: Factor, lower: Factor, upper: Factor }
+
+inline fn turns(modulus: Modulus, whole: F64, lower: F64, upper: F64) -> Turns {
+  Turns { whole: modulus.factor(whole), lower: modulus.factor(lower), upper: modulus.factor(upper) }
+}
+
+inline fn split(modulus: Modulus, roots: Turns, four: Four) -> Four {
+  (a, b) = (four.0, four.1)
+  (c, d) = (modulus.times(roots.whole, four.2), modulus.times(roots.whole, four.3))
+  (lower, upper) = (modulus.times(roots.lower, b + d), modulus.times(roots.upper, b - d))
+  (a + c + lower, a + c - lower, a - c + upper, a - c - upper)
+}
+
+// Given the inverse roots, this undoes `split`, apart from a factor of four.
+inline fn join(modulus: Modulus, roots: Turns, four: Four) -> Four {
+  (a, b, c, d) = four
+  (lower, upper) = (modulus.times(roots.lower, a - b), modulus.times(roots.upper, c - d))
+  (
+    modulus.reduce((a + b) + (c + d)),
+    lower + upper,
+    modulus.times(roots.whole, (a + b) - (c + d)),
+    modulus.times(roots.whole, lower - upper),
+  )
+}
+
+// Does two levels on each block of this size. The first of them has the number `first`.
 inline fn sweep(
   modulus: Modulus,
-  direction: Direction,
-  roots: [u32],
-  edit values: [u32],
-  half: Size,
+  roots: [F64],
+  edit values: [F64],
+  size: Size,
+  first: Size,
+  step: fn(Turns, Four) -> Four,
 ) {
-  for block in 0..values.size / (2 * half) {
-    root = roots[block]
-    start = 2 * half * block
-    for at in start..start + half by 8 {
-      var low = load(values, at), high = load(values, at + half)
-      for lane in 0..8 {
-        (low[lane], high[lane]) = butterfly(modulus, direction, low[lane], high[lane], root)
-      }
+  for index in 0..values.size / size {
+    block = first + index
+    block_turns = turns(modulus, roots[block], roots[2 * block], roots[2 * block + 1])
+    sweep_block(edit values.chunk(index, size), four => step(block_turns, four))
+  }
+}
 
-      store(edit values, at, low)
-      store(edit values, at + half, high)
+inline fn sweep_block(edit values: [F64], step: fn(Four) -> Four) {
+  quarter = values.size / 4
+  for row in 0..quarter / lanes {
+    at = row * lanes
+    var a = load(values, at), b = load(values, at + quarter)
+    var c = load(values, at + 2 * quarter), d = load(values, at + 3 * quarter)
+    for k in 0..lanes { (a[k], b[k], c[k], d[k]) = step((a[k], b[k], c[k], d[k])) }
+    store(edit values, at, a)
+    store(edit values, at + quarter, b)
+    store(edit values, at + 2 * quarter, c)
+    store(edit values, at + 3 * quarter, d)
+  }
+}
+
+// Does one level on one block.
+inline fn sweep_once(edit values: [F64], step: fn(F64, F64) -> (F64, F64)) {
+  half = values.size / 2
+  for row in 0..half / lanes {
+    at = row * lanes
+    var low = load(values, at), high = load(values, at + half)
+    for k in 0..lanes { (low[k], high[k]) = step(low[k], high[k]) }
+    store(edit values, at, low)
+    store(edit values, at + half, high)
+  }
+}
+
+// The other three values are multiplied, which reduces them.
+simd fn split_large(transform: Transform, edit values: [F64], block: Size) {
+  modulus = transform.modulus
+  sweep(modulus, transform.roots, edit values, values.size, block, (turn, (a, b, c, d)) => {
+    split(modulus, turn, (modulus.reduce(a), b, c, d))
+  })
+}
+
+simd fn join_large(transform: Transform, edit values: [F64], block: Size) {
+  modulus = transform.modulus
+  sweep(modulus, transform.inverse_roots, edit values, values.size, block, (turn, four) => {
+    join(modulus, turn, four)
+  })
+}
+
+// How many levels a leaf has above those in its tiles.
+fn leaf_levels(size: Size) -> Size { (block_count(size) / 4).bit_width() - 1 }
+
+simd fn split_leaf(transform: Transform, edit values: [F64], block: Size) {
+  modulus = transform.modulus
+  levels = leaf_levels(values.size)
+  if levels % 2 == 1 {
+    root = modulus.factor(transform.roots[block])
+    sweep_once(edit values, (low, high) => {
+      turned = modulus.times(root, high)
+      (low + turned, low - turned)
+    })
+  }
+
+  for level in levels % 2..levels by 2 {
+    sweep(
+      modulus,
+      transform.roots,
+      edit values,
+      values.size >> level,
+      block << level,
+      (turn, four) => { split(modulus, turn, four) },
+    )
+  }
+}
+
+simd fn join_leaf(transform: Transform, edit values: [F64], block: Size) {
+  (modulus, roots) = (transform.modulus, transform.inverse_roots)
+  levels = leaf_levels(values.size)
+  for pass in 1..=levels / 2 {
+    level = levels - 2 * pass
+    sweep(modulus, roots, edit values, values.size >> level, block << level, (turn, four) => {
+      join(modulus, turn, four)
+    })
+  }
+
+  if levels % 2 == 1 {
+    root = modulus.factor(roots[block])
+    sweep_once(edit values, (low, high) => (low + high, modulus.times(root, low - high)))
+  }
+}
+
+// Blocks of 4 * degree values are too small to split by whole rows, so a tile of eight is
+// transposed, which gives each block a lane. Then it's four polynomials in each lane, with a row
+// for each term.
+data Tile<degree> { parts: [[Row; degree]; 4] }
+
+inline fn load_transposed<degree>(values: [F64]) -> Tile<degree> {
+  require values.size == lanes * 4 * degree
+
+  var tile = Tile { parts: [[[0.0; lanes]; degree]; 4] }
+  for group in 0..degree / 2 {
+    var square = [[0.0; lanes]; lanes]
+    for block in 0..lanes {
+      square[block] = load(values, 4 * degree * block + lanes * group)
+    }
+
+    columns = transposed(square)
+    for column in 0..lanes {
+      term = lanes * group + column
+      tile.parts[term / degree][term % degree] = columns[column]
+    }
+  }
+
+  tile
+}
+
+inline fn store_transposed<degree>(edit values: [F64], tile: Tile<degree>) {
+  require values.size == lanes * 4 * degree
+
+  for group in 0..degree / 2 {
+    var square = [[0.0; lanes]; lanes]
+    for column in 0..lanes {
+      term = lanes * group + column
+      square[column] = tile.parts[term / degree][term % degree]
+    }
+
+    blocks = transposed(square)
+    for block in 0..lanes {
+      store(edit values, 4 * degree * block + lanes * group, blocks[block])
     }
   }
 }
 
-type Row = [u32; 8]
-type Tile = [Row; 8]
-
-inline fn load(values: [u32], at: Size) -> Row {
-  require at + 8 <= values.size
-
-  var row = [u32(0); 8]
-  for lane in 0..8 { row[lane] = values[at + lane] }
-  row
-}
-
-inline fn store(edit values: [u32], at: Size, row: Row) {
-  require at + 8 <= values.size
-
-  for lane in 0..8 { values[at + lane] = row[lane] }
-}
-
-// A block of 8 is too small to split by whole vectors, so the tile is transposed, which gives each
-// block a lane. It stays that way until it's joined.
-inline fn split_tile(modulus: Modulus, roots: [u32], edit values: [u32], tile: Size) {
-  var rows = transposed(load_tile(values))
-  sweep_tile<1>(modulus, :split, roots.chunk(tile, 8), edit rows)
-  sweep_tile<2>(modulus, :split, roots.chunk(tile, 16), edit rows)
-  sweep_tile<4>(modulus, :split, roots.chunk(tile, 32), edit rows)
-  store_tile(edit values, rows)
-}
-
-inline fn join_tile(modulus: Modulus, roots: [u32], edit values: [u32], tile: Size) {
-  var rows = load_tile(values)
-  sweep_tile<4>(modulus, :join, roots.chunk(tile, 32), edit rows)
-  sweep_tile<2>(modulus, :join, roots.chunk(tile, 16), edit rows)
-  sweep_tile<1>(modulus, :join, roots.chunk(tile, 8), edit rows)
-  store_tile(edit values, transposed(rows))
-}
-
-// Does the level at which each lane of a transposed tile has this many blocks.
-inline fn sweep_tile<blocks>(
-  modulus: Modulus,
-  direction: Direction,
-  roots: [u32],
-  edit rows: Tile,
-) {
-  require roots.size == 8 * blocks
-
-  for block in 0..blocks {
-    var root = [u32(0); 8]
-    for lane in 0..8 { root[lane] = roots[blocks * lane + block] }
-    for pair in 0..4 / blocks {
-      low = block * (8 / blocks) + pair
-      high = low + 4 / blocks
-      for lane in 0..8 {
-        (rows[low][lane], rows[high][lane]) =
-          butterfly(modulus, direction, rows[low][lane], rows[high][lane], root[lane])
-      }
-    }
-  }
-}
-
-inline fn load_tile(values: [u32]) -> Tile {
-  var rows = [[u32(0); 8]; 8]
-  for row in 0..8 { rows[row] = load(values, 8 * row) }
-  rows
-}
-
-inline fn store_tile(edit values: [u32], rows: Tile) {
-  for row in 0..8 { store(edit values, 8 * row, rows[row]) }
-}
-
-inline fn transposed(rows: Tile) -> Tile {
-  var columns = [[u32(0); 8]; 8]
-  for column in 0..8 {
-    for lane in 0..8 { columns[column][lane] = rows[lane][column] }
+inline fn transposed(rows: [Row; lanes]) -> [Row; lanes] {
+  var columns = [[0.0; lanes]; lanes]
+  for column in 0..lanes {
+    for k in 0..lanes { columns[column][k] = rows[k][column] }
   }
 
   columns
+}
+
+// Each lane's roots for the last two levels.
+data TileRoots { whole: Row, halves: [Row; 2] }
+
+inline fn tile_roots(roots: [F64], tile: Size) -> TileRoots {
+  pairs = roots.chunk(tile, 2 * lanes)
+  var halves = [[0.0; lanes]; 2]
+  for half in 0..2 {
+    for k in 0..lanes { halves[half][k] = pairs[2 * k + half] }
+  }
+
+  TileRoots { whole: load(roots, lanes * tile), halves }
+}
+
+inline fn Tile.sweep(edit self, modulus: Modulus, roots: TileRoots, step: fn(Turns, Four) -> Four) {
+  for term in 0..degree {
+    for k in 0..lanes {
+      by_block = turns(modulus, roots.whole[k], roots.halves[0][k], roots.halves[1][k])
+      (@parts[0][term][k], @parts[1][term][k], @parts[2][term][k], @parts[3][term][k]) = step(
+        by_block,
+        (@parts[0][term][k], @parts[1][term][k], @parts[2][term][k], @parts[3][term][k]),
+      )
+    }
+  }
+}
+
+// Does the last two levels, and reduces the values.
+inline fn split_tile<degree>(modulus: Modulus, roots: TileRoots, values: [F64]) -> Tile<degree> {
+  var tile = load_transposed<degree>(values)
+  tile.sweep(modulus, roots, (turn, four) => {
+    (a, b, c, d) = split(modulus, turn, four)
+    (modulus.reduce(a), modulus.reduce(b), modulus.reduce(c), modulus.reduce(d))
+  })
+
+  tile
+}
+
+simd fn evaluate_tiles<degree>(transform: Transform, edit values: [F64], block: Size) {
+  count = values.size / (lanes * 4 * degree)
+  for index in 0..count {
+    edit items = values.chunk(index, lanes * 4 * degree)
+    roots = tile_roots(transform.roots, block * count + index)
+    tile = split_tile<degree>(transform.modulus, roots, items)
+    for part in 0..4 {
+      for term in 0..degree {
+        store(edit items, lanes * (part * degree + term), tile.parts[part][term])
+      }
+    }
+  }
+}
+
+simd fn multiply_tiles<degree>(
+  transform: Transform,
+  edit values: [F64],
+  others: [F64],
+  block: Size,
+) {
+  modulus = transform.modulus
+  count = values.size / (lanes * 4 * degree)
+  for index in 0..count {
+    edit items = values.chunk(index, lanes * 4 * degree)
+    roots = tile_roots(transform.roots, block * count + index)
+    var tile = split_tile<degree>(modulus, roots, items)
+    for part in 0..4 {
+      var wrap = copy roots.halves[part / 2]
+      for k in 0..lanes {
+        wrap[k] = if part % 2 == 0 { wrap[k] } else { -wrap[k] }
+      }
+
+      tile.parts[part] = if others.is_empty() {
+        square_part(modulus, wrap, tile.parts[part])
+      } else {
+        multiply_part(
+          modulus,
+          wrap,
+          tile.parts[part],
+          others.chunk(4 * index + part, lanes * degree),
+        )
+      }
+    }
+
+    inverse_roots = tile_roots(transform.inverse_roots, block * count + index)
+    tile.sweep(modulus, inverse_roots, (turn, four) => join(modulus, turn, four))
+    store_transposed(edit items, tile)
+  }
+}
+
+// Multiplies two polynomials in each lane, where x^degree is `wrap`.
+inline fn multiply_part<degree>(
+  modulus: Modulus,
+  wrap: Row,
+  terms: [Row; degree],
+  others: [F64],
+) -> [Row; degree] {
+  require others.size == lanes * degree
+
+  wrapped = times_each(modulus, wrap, terms)
+  var product = terms
+  for exponent in 0..degree {
+    var high = [sum_offset; lanes], low = [0.0; lanes]
+    for at in 0..degree {
+      term = if at <= exponent { terms[exponent - at] } else { wrapped[degree + exponent - at] }
+      add_products(edit high, edit low, term, load(others, lanes * at))
+    }
+
+    for k in 0..lanes { product[exponent][k] = modulus.total(high[k], low[k]) }
+  }
+
+  product
+}
+
+// The same for a square, in which all but the middle products come in pairs.
+inline fn square_part<degree>(modulus: Modulus, wrap: Row, terms: [Row; degree]) -> [Row; degree] {
+  wrapped = times_each(modulus, wrap, terms)
+  var product = terms
+  for exponent in 0..degree {
+    var high = [sum_offset; lanes], low = [0.0; lanes]
+    for at in 0..degree {
+      partner = (degree + exponent - at) % degree
+      if at <= partner {
+        var term = terms[at]
+        for k in 0..lanes {
+          term[k] = if at < partner { term[k] + term[k] } else { term[k] }
+        }
+
+        other = if at <= exponent { terms[partner] } else { wrapped[partner] }
+        add_products(edit high, edit low, term, other)
+      }
+    }
+
+    for k in 0..lanes { product[exponent][k] = modulus.total(high[k], low[k]) }
+  }
+
+  product
+}
+
+inline fn times_each<degree>(modulus: Modulus, factor: Row, terms: [Row; degree]) -> [Row; degree] {
+  var products = terms
+  for at in 0..degree {
+    for k in 0..lanes {
+      products[at][k] = modulus.times(modulus.factor(factor[k]), terms[at][k])
+    }
+  }
+
+  products
 }

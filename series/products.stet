@@ -14,7 +14,7 @@ pub NotInvertible is Shown {
 pub fn Stack.multiply(edit self, left: Ref, right: Ref) -> Ref {
   (a, b) = (@payload(left, :series), @payload(right, :series))
   @push_product(min(a.size, b.size), (edit multiplier, older, edit out) => {
-    multiplier.multiply(a.of(older), b.of(older), 0, edit out)
+    multiplier.multiply(a.of(older), b.of(older), edit out)
   })
 }
 
