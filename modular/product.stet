@@ -2,36 +2,59 @@
 
 import ./cyclic { Convolver, Operand, centered, min_size, size_for }
 import ./field { Field }
+import ./sparse
 
-// Summing directly is quicker if a factor has no more terms than this.
+// Summing directly is quicker for up to this many terms.
 const direct_terms = 32
 
 // Keeps its tables and scratch space from one product to the next.
-pub type Multiplier { field: Field, convolver: Convolver }
+pub type Multiplier {
+  field: Field,
+  convolver: Convolver,
+  // A factor with no more nonzero terms than this is quicker without a transform.
+  sparse_terms: Size,
+  exponents: List<Size> = [],
+}
 
 pub fn Multiplier.new(field: Field) -> Multiplier {
-  Multiplier { field, convolver: Convolver.new(field) }
+  Multiplier {
+    field,
+    convolver: Convolver.new(field),
+    sparse_terms: 8 + field.prime.bit_width() / 2,
+  }
 }
 
 // Sets `out` to the first coefficients of the product.
 pub fn Multiplier.multiply(edit self, left: [Int], right: [Int], edit out: [Int]) {
   require left.size >= out.size, right.size >= out.size
-  decreases out.size
 
-  a = without_trailing_zeros(left[..out.size])
-  b = without_trailing_zeros(right[..out.size])
-  (short, long) = if a.size <= b.size { (a, b) } else { (b, a) }
-  if short.size <= direct_terms {
-    sum_directly(@field, short, long, 0, edit out)
-    return
+  (a, b) = (left[..out.size], right[..out.size])
+  if out.size <= direct_terms {
+    sum_directly(@field, a, b, edit out)
+  } else if @is_sparse(b) {
+    sparse.multiply(@field, b, @exponents, a, edit out)
+  } else if @is_sparse(a) {
+    sparse.multiply(@field, a, @exponents, b, edit out)
+  } else {
+    @multiply_by_transforms(a, b, edit out)
   }
+}
+
+// If it is, this leaves its terms' exponents in `exponents`.
+fn Multiplier.is_sparse(edit self, terms: [Int]) -> Bool {
+  sparse.find_terms(terms, @sparse_terms, edit @exponents)
+}
+
+// allow(may-not-terminate): it only calls `multiply` for fewer terms.
+fn Multiplier.multiply_by_transforms(edit self, left: [Int], right: [Int], edit out: [Int]) {
+  (a, b) = (measured(@field, left), measured(@field, right))
 
   // A transform that's too small wraps the highest terms around onto the lowest. If that spoils
   // only a few, they're cheaper to work out again than a larger transform is.
-  terms = a.size + b.size - 1
+  terms = a.terms.size + b.terms.size - 1
   wanted = min(terms, out.size)
   size = size_for(max(wanted, terms - terms / 16))
-  @convolver.multiply(size, measured(@field, a), measured(@field, b), 0, edit out[..wanted])
+  @convolver.multiply(size, a, b, 0, edit out[..wanted])
   out[wanted..].fill(0)
   if terms > size { @multiply(left, right, edit out[..terms - size]) }
 }
@@ -47,36 +70,31 @@ pub fn Multiplier.invert(edit self, terms: [Int], edit out: [Int]) {
     return
   }
 
-  known = if out.size < min_size / 2 + 1 { out.size.ceil_div(2) } else { size_for(out.size) / 2 }
+  is_long = out.size > min_size / 2
+  known = if is_long { size_for(out.size) / 2 } else { out.size.ceil_div(2) }
   @invert(terms[..known], edit out[..known])
 
-  var error = List.filled(out.size - known, 0)
-  f = without_trailing_zeros(terms)
-  if out.size <= min_size / 2 or f.size <= direct_terms {
-    sum_directly(@field, f, out[..known], known, edit error)
-  } else {
+  var error: List<Int> = []
+  if is_long and not @is_sparse(terms) {
     // The product's highest terms wrap around onto the first half, which isn't wanted.
-    @convolver.multiply(
-      2 * known,
-      measured(@field, f),
-      measured(@field, out[..known]),
-      2,
-      edit error,
-    )
+    error = List.filled(out.size - known, 0)
+    (f, g) = (measured(@field, terms), measured(@field, out[..known]))
+    @convolver.multiply(2 * known, f, g, 2, edit error)
+  } else {
+    error = List.filled(out.size, 0)
+    out[known..].fill(0)
+    @multiply(terms, out, edit error)
+    error.remove_range(0, known)
   }
 
   for edit term in error { term = @field.subtract(0, term) }
   @multiply(out[..known], error, edit out[known..])
 }
 
-fn without_trailing_zeros(terms: [Int]) -> [Int] {
-  last = terms.find_last_where(term => term != 0) else return terms[..0]
-  terms[..last + 1]
-}
-
 // Small or scarce terms need fewer helper primes. Most series soon show that they have neither, and
 // the rest of such a series isn't read.
-simd fn measured(field: Field, terms: [Int]) -> Operand {
+simd fn measured(field: Field, padded: [Int]) -> Operand {
+  terms = padded[..1 + (padded.find_last_where(term => term != 0) else -1)]
   var largest = 0, nonzero: Size = 0
   for start in 0..terms.size by 256 {
     for term in terms[start..].first_items(256) {
@@ -92,17 +110,16 @@ simd fn measured(field: Field, terms: [Int]) -> Operand {
   Operand { terms, largest, nonzero }
 }
 
-fn sum_directly(field: Field, short: [Int], long: [Int], skip: Size, edit out: [Int]) {
+fn sum_directly(field: Field, a: [Int], b: [Int], edit out: [Int]) {
   // This is more than any term, and taking it away keeps a sum in range with the same residue.
   excess = i128(field.prime) << 63
-  for at in 0..out.size {
-    exponent = skip + at
+  for exponent in 0..out.size {
     var sum: i128 = 0
-    for index in max(exponent + 1 - long.size, 0)..min(exponent + 1, short.size) {
-      sum += i128(short[index]) * long[exponent - index]
+    for index in 0..=exponent {
+      sum += i128(a[index]) * b[exponent - index]
       if sum >= excess { sum -= excess }
     }
 
-    out[at] = Int(sum % field.prime)
+    out[exponent] = Int(sum % field.prime)
   }
 }

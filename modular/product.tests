@@ -57,6 +57,28 @@ test "a prime of every width is exact" {
   }
 }
 
+test "a long product with a sparse factor is the plain one" {
+  prime = each(2, 691, 9_223_372_036_854_775_783)
+  var rng = random.new(1), sparse_factor = List.filled(17_000, 0)
+  sparse_factor[0] = each(0, 1, prime - 1)
+  for exponent in [1, 1023, 1024, 5000, 16_999] { sparse_factor[exponent] = rng.below(prime) }
+  (sparse_factor[64], sparse_factor[4250]) = (1, prime - 1)
+
+  dense = List.filled_by(17_000, _ => rng.below(prime))
+  var expected = List.filled(dense.size, 0), out = List.filled(dense.size, -1)
+  for exponent, factor in sparse_factor {
+    if factor == 0 { continue }
+    for at in exponent..dense.size {
+      expected[at] =
+        plain.plus(expected[at], plain.times(factor, dense[at - exponent], prime), prime)
+    }
+  }
+
+  var multiplier = Multiplier.new(try Field.modulo(prime))
+  multiplier.multiply(sparse_factor, dense, edit out)
+  expect out == expected
+}
+
 test "a series times its inverse is 1" (seed: u32) {
   var rng = random.new(seed)
   prime = plain.primes[rng.below(plain.primes.size)]
