@@ -69,7 +69,12 @@ pub fn Stack.list(edit self, items: [Ref]) -> Ref {
 // Makes the series c[0] + c[1] q + c[2] q^2 + …, with each coefficient taken modulo the prime. How
 // many there are is its precision: the later ones are unknown, and not zero.
 pub fn Stack.series(edit self, coefficients: [Int]) -> Ref {
-  @series_by(coefficients.size, exponent => coefficients[exponent])
+  field = @field
+  @push(:series, coefficients.size, (_, edit payload) => {
+    termwise.share(edit payload, (start, edit piece) => {
+      termwise.reduce(field, coefficients[start..start + piece.size], edit piece)
+    })
+  })
 }
 
 // Makes a series from a function that gives the coefficient for each exponent, in rising order.

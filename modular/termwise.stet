@@ -27,30 +27,26 @@ pub simd fn scale(field: Field, terms: [Int], factor: Scalar, edit out: [Int]) {
   update(edit out, terms, (term, _) => field.times(factor, term))
 }
 
-// Sets each term to the residue of `f(index)`. Most callers give residues already, and then the
-// second pass is skipped.
-pub simd fn generate(field: Field, edit terms: [Int], f: fn(Int) -> Int) {
-  var signs = 0  // This turns negative if a term is below zero or above the largest residue.
-  for at in 0..terms.size {
-    term = f(at)
-    terms[at] = term
-    signs |= term | (field.prime - 1 -% term)
-  }
-
-  if signs < 0 { reduce(field, edit terms) }
+pub simd fn reduce(field: Field, numbers: [Int], edit out: [Int]) {
+  update(edit out, numbers, (number, _) => field.times(field.one, number))
 }
 
-// The last row overlaps the one before it, since reducing a term twice does no harm.
-simd fn reduce(field: Field, edit terms: [Int]) {
-  if terms.size < lanes {
-    for edit term in terms { term = field.reduce(term) }
-    return
+// Sets each term to the residue of `f(index)`, calling it once for each, in order.
+pub simd fn generate(field: Field, edit terms: [Int], f: fn(Int) -> Int) {
+  whole_rows = terms.size / lanes
+  for index in 0..whole_rows {
+    var row = [0; lanes], misfits: u8 = 0
+    for lane in 0..lanes { row[lane] = f(lanes * index + lane) }
+    for lane in 0..lanes {
+      misfits |= if u64.wrap(row[lane]) >= u64(field.prime) { u8(1) << lane } else { 0 }
+    }
+
+    if misfits != 0 {
+      for lane in 0..lanes { row[lane] = field.times(field.one, row[lane]) }
+    }
+
+    store(edit terms, lanes * index, row)
   }
 
-  for start in 0..terms.size by lanes {
-    at = min(start, terms.size - lanes)
-    var row = load(terms, at)
-    for lane in 0..lanes { row[lane] = field.times(field.one, row[lane]) }
-    store(edit terms, at, row)
-  }
+  for at in lanes * whole_rows..terms.size { terms[at] = field.reduce(f(at)) }
 }

@@ -59,7 +59,14 @@ fn expect_plain_answers(prime: Int, precision: Size, edit rng: random.Rng) {
   (sum, difference) = (stack.add(left, right), stack.subtract(left, right))
   multiple = stack.scale(left, b[0] - prime)
 
-  expect stack.coefficients(left) == a
+  var asked = List<Int>()
+  generated = stack.series_by(precision, exponent => {
+    asked.push(exponent)
+    numbers[exponent]
+  })
+
+  expect asked == List.filled_by(precision, exponent => exponent)
+  expect stack.coefficients(left) == a and stack.coefficients(generated) == a
   expect stack.coefficients(sum) == List.filled_by(precision, at => plain.plus(a[at], b[at], prime))
   expect stack.coefficients(difference)
     == List.filled_by(precision, at => plain.plus(a[at], prime - b[at], prime))
