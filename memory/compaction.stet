@@ -1,112 +1,194 @@
 // The collector itself. It's only given the area above the starting point, so it can't touch the
 // rest. Positions here are within that area, and a position plus `base` is an address.
 //
-// It needs no memory of its own, because the pointers to each live object are threaded into a
-// chain, as in Jonkers' compactor. The object's stamp is replaced by a link to one pointer, which
-// holds a link to the next, and the last holds the stamp. That does two jobs. An object is marked
-// if it has a link for a stamp, and its chain leads to all that must be told its new address.
+// It needs no memory of its own, because it keeps what it learns in the objects' stamps. An object
+// is live if the word in its stamp's place isn't negative, which happens in one of two ways.
+//
+// - A pointer *marks* its target by clearing the stamp's sign bit. The results do that, and so do
+//   the lists in the *top run*, which is all that the scan passes before it first meets debris. If
+//   it meets none, then nothing moves, and the scan was all the work.
+// - A pointer is *threaded* into a chain, as in Jonkers' compactor. The target's stamp is replaced
+//   by a link to one pointer, which holds a link to the next, and the last holds the stamp. The
+//   chain leads to all that must be told the target's new address.
 //
 // A link is the position of a list's slot, or the area's size plus the index of a result.
 
 part of onepass
 
+const sign_bit = Int.min_value()
+
+// A stamp has this bit set whether it's marked or not, and a link doesn't.
+const stamp_bit = 1 << 62
+
+// The scan and the slide ask for the memory that's this many words ahead of them.
+const lookahead = 4096
+
 // An object, by where its payload starts.
-data Block { start: Size, shape: Int }
+data Block { start: Int, shape: Int }
+
+// What the scan has found so far.
+data Scan {
+  end: Int,    // The objects from here up have been scanned.
+  floor: Int,  // No pointer has led below this position.
+}
 
 // Slides all that the results need to the bottom of the area, in order, and returns its size.
-fn compact(edit area: [Int], base: Size, edit results: [Ref]) -> Size {
-  claim never allocates
-
-  lowest = scan_down(edit area, base, edit results)
-  slide(edit area, base, edit results, lowest)
-}
-
-// Threads every pointer to a live object, and returns the lowest such object. Only newer objects
-// can point at one, so whether it's live is settled by the time that the scan gets to it.
-fn scan_down(edit area: [Int], base: Size, edit results: [Ref]) -> Block {
-  var end = 0
-  var pending = 0  // This counts the objects that are marked, and that the scan hasn't come to.
-  for index in 0..results.size {
-    target = results[index].address - base
-    if target < 0 { continue }
-    results[index].address = replace(edit area[target], area.size + index)
-    pending += Int(is_stamp(results[index].address))
-    end = max(end, target + trailer_size)
+inline fn compact(edit area: [Int], base: Size, edit results: [Ref]) -> Size {
+  var scan = Scan { end: 0, floor: area.size }
+  for object in results {
+    if object.address >= base { scan.mark(edit area, object.address - base) }
+    scan.end = max(scan.end, object.address - base + trailer_size)
   }
 
-  var lowest = Block { start: area.size, shape: 0 }  // One that starts at the top ends the slide.
-  while pending > 0 {
-    shape = area[end - 1]
-    position = end - trailer_size
+  if scan.floor == area.size { return 0 }
+  top = scan.end
+  scan.pass_top_run(edit area, base)
+  if scan.end == 0 { return top }
+
+  run_start = scan.end
+  (lowest, kept) = scan.pass_rest(edit area, base)
+
+  mend_top_run(edit area, base, edit results, run_start, top, run_start - kept)
+  slide(edit area, base, edit results, lowest, run_start)
+  move_down(edit area, run_start, kept, top - run_start)
+  kept + top - run_start
+}
+
+inline fn Scan.mark(edit self, edit area: [Int], target: Int) {
+  area[target] &= ~sign_bit
+  @floor = min(@floor, target)
+}
+
+// Only newer objects can point at one, so whether it's live is settled by the time that the scan
+// gets to it.
+inline fn Scan.pass_top_run(edit self, edit area: [Int], base: Size) {
+  while @end > 0 {
+    position = @end - trailer_size
+    if is_stamp(area[position]) { break }
+    area.prefetch(position - lookahead)
+    area.prefetch(position - lookahead - 8)
+    area[position] |= sign_bit
+    shape = area[position + 1]
+    @end = position - layout.payload_size(shape)
+    if layout.is_list(shape) {
+      for slot in @end..position {
+        if area[slot] >= base { @mark(edit area, area[slot] - base) }
+      }
+    }
+  }
+}
+
+// Scans on from the first debris, threading each live list. Returns the lowest live object, and how
+// many words are live below the top run.
+inline fn Scan.pass_rest(edit self, edit area: [Int], base: Size) -> (Block, Int) {
+  var lowest = Block { start: @end, shape: 0 }, kept = 0  // Reaching the top run ends the slide.
+  while @end > @floor {
+    position = @end - trailer_size
+    shape = area[position + 1]
     start = position - layout.payload_size(shape)
+    area.prefetch(position - lookahead)
+    area.prefetch(position - lookahead - 8)
     if not is_stamp(area[position]) {
-      pending -= 1
-      if layout.kind(shape) == :list { pending += thread_items(edit area, base, start, position) }
-      leave_trail(edit area, end, lowest)
+      if layout.is_list(shape) {
+        for slot in start..position {
+          target = area[slot] - base
+          if target < 0 { continue }
+          area[slot] = replace(edit area[target], slot)
+          @floor = min(@floor, target)
+        }
+      }
+
+      leave_trail(edit area, @end, lowest)
       lowest = Block { start, shape }
+      kept += @end - start
     }
 
-    end = start
+    @end = start
   }
 
-  lowest
-}
-
-// Threads a live list's slots, and returns how many objects that newly marks.
-fn thread_items(edit area: [Int], base: Size, start: Size, end: Size) -> Int {
-  var marked = 0
-  for slot in start..end {
-    target = area[slot] - base
-    if target < 0 { continue }
-    link = replace(edit area[target], slot)
-    area[slot] = link
-    marked += Int(is_stamp(link))
-  }
-
-  marked
+  (lowest, kept)
 }
 
 // Records the way up from the live object that ends at `end` to the next, so that the slide needn't
 // look at debris. The next one's shape goes just below its payload. If there's debris in between,
 // this one's last word says where that stops, and otherwise the second store replaces the first.
-fn leave_trail(edit area: [Int], end: Size, next: Block) {
+inline fn leave_trail(edit area: [Int], end: Int, next: Block) {
   area[end - 1] = -next.start
   area[next.start - 1] = next.shape
 }
 
-fn follow_trail(area: [Int], end: Size) -> Block {
+inline fn follow_trail(area: [Int], end: Int) -> Block {
   start = if area[end - 1] < 0 { -area[end - 1] } else { end }
   Block { start, shape: area[start - 1] }
 }
 
-// Follows the trail upward, mending each live object and the pointers to it. Neighbors move
-// together, as one run. Returns the size of what's kept.
-fn slide(edit area: [Int], base: Size, edit results: [Ref], lowest: Block) -> Size {
+// The top run moves as a whole, by `drop`, so that settles a pointer into it. One that leads below
+// it joins its target's chain.
+inline fn mend_top_run(
+  edit area: [Int],
+  base: Size,
+  edit results: [Ref],
+  run_start: Int,
+  top: Int,
+  drop: Int,
+) {
+  for index in 0..results.size {
+    address = results[index].address
+    if address < base { continue }
+    results[index].address = if address - base >= run_start {
+      address - drop
+    } else {
+      replace(edit area[address - base], area.size + index)
+    }
+  }
+
+  var end = top
+  while end > run_start {
+    position = end - trailer_size
+    shape = area[position + 1]
+    end = position - layout.payload_size(shape)
+    if not layout.is_list(shape) { continue }
+    for slot in end..position {
+      address = area[slot]
+      if address < base { continue }
+      area[slot] = if address - base >= run_start {
+        address - drop
+      } else {
+        replace(edit area[address - base], slot)
+      }
+    }
+  }
+}
+
+// Follows the trail up to the top run, mending each live object and the pointers to it. Neighbors
+// move together, as one run.
+inline fn slide(edit area: [Int], base: Size, edit results: [Ref], lowest: Block, limit: Int) {
   var kept = 0, block = lowest, run_start = lowest.start
-  while block.start < area.size {
+  while block.start < limit {
     position = block.start + layout.payload_size(block.shape)
     end = position + trailer_size
+    area.prefetch(position + lookahead)
+    area.prefetch(position + lookahead + 8)
     next = follow_trail(area, end)
     area[end - 1] = block.shape
     unthread(edit area, edit results, position, base + kept + (position - run_start))
 
-    if next.start > end or end == area.size {
-      if kept < run_start { area.copy_items(run_start, kept, end - run_start) }
+    // A long object moves by itself, so that each core moves the part that it has in its cache.
+    if next.start > end or end - block.start >= termwise.shared_size {
+      move_down(edit area, run_start, kept, end - run_start)
       kept += end - run_start
       run_start = next.start
     }
 
     block = next
   }
-
-  kept
 }
 
 // Gives an object's new address to each pointer in its chain, and puts its stamp back. Those
 // pointers are in newer objects, which haven't moved yet.
-fn unthread(edit area: [Int], edit results: [Ref], position: Size, new_address: Size) {
+inline fn unthread(edit area: [Int], edit results: [Ref], position: Int, new_address: Int) {
   var link = area[position]
-  while not is_stamp(link) {
+  while (link & stamp_bit) == 0 {
     link = if link < area.size {
       replace(edit area[link], new_address)
     } else {
@@ -114,5 +196,27 @@ fn unthread(edit area: [Int], edit results: [Ref], position: Size, new_address: 
     }
   }
 
-  area[position] = link
+  area[position] = link | sign_bit
+}
+
+inline fn move_down(edit area: [Int], from: Int, to: Int, count: Int) {
+  if from == to { return }
+  if min(count, from - to) < termwise.shared_size {
+    area.copy_items(from, to, count)
+  } else {
+    move_down_on_cores(edit area, from, to, count)
+  }
+}
+
+// No piece is longer than the distance that it moves, so the cores can copy its parts in any order.
+fn move_down_on_cores(edit area: [Int], from: Size, to: Size, count: Size) {
+  for done in 0..count by from - to {
+    size = min(from - to, count - done)
+    area.edit_split(from + done, (edit lower, edit upper) => {
+      source = upper[..size]
+      termwise.share(edit lower[to + done..to + done + size], (start, edit piece) => {
+        piece.copy_from(source[start..start + piece.size])
+      })
+    })
+  }
 }

@@ -21,3 +21,5 @@ pub fn shape(kind: Kind, payload_size: Size) -> Int { payload_size * 4 + Int(kin
 pub fn payload_size(shape: Int) -> Int { shape >> 2 }
 
 pub fn kind(shape: Int) -> Kind { Kind.all[shape & 3] }
+
+pub fn is_list(shape: Int) -> Bool { (shape & 3) == Int(Kind.list) }

@@ -129,25 +129,20 @@ simd fn load_block(
   block: Size,
   edit values: [F64],
 ) {
-  (prime, modulus) = (field.prime, transform.modulus)
+  modulus = transform.modulus
   turn = if block < 2 { 1.0 } else { transform.quarter_turn() }
   root = if block % 2 == 0 { turn } else { -turn }
   square = if block < 2 { 1.0 } else { -1.0 }
   weights = [1.0, root, square, square * root]
 
   if operand.largest < prime_limit / 2 {
-    add_quarters(modulus, operand.terms, weights, edit values, term => F64(centered(term, prime)))
+    add_quarters(modulus, operand.terms, weights, edit values, term => F64(field.centered(term)))
   } else {
     add_quarters(modulus, operand.terms, weights, edit values, term => {
-      number = centered(term, prime)
+      number = field.centered(term)
       modulus.reduce(F64(number & ~0xffff)) + F64(number & 0xffff)
     })
   }
-}
-
-// The integer nearest to zero that a residue stands for.
-pub inline fn centered(residue: Int, prime: Int) -> Int {
-  if residue > prime / 2 { residue -% prime } else { residue }
 }
 
 inline fn add_quarters(
@@ -218,7 +213,7 @@ fn Joiner.new(field: Field, transforms: [Transform], size: Size) -> Joiner {
       modulus,
       inverse_turn: modulus.factor(-transforms[index].quarter_turn()),
       scale: modulus.factor(modulus.reduce(F64(scale))),
-      weight: centered(product_of(helpers[..count], helpers[index].prime, field), field.prime),
+      weight: field.centered(product_of(helpers[..count], helpers[index].prime, field)),
     }
   })
 

@@ -38,6 +38,11 @@ pub fn Field.reduce(self, number: Int) -> Int {
   if 0 <= number < @prime { number } else { number.floor_mod(@prime) }
 }
 
+// The integer nearest to zero that a residue stands for.
+pub inline fn Field.centered(self, residue: Int) -> Int {
+  if residue > @prime / 2 { residue - @prime } else { residue }
+}
+
 // Here and in `subtract`, a difference that goes below zero wraps to a large number, so `min` picks
 // whichever of two candidates is in range, with no branch.
 pub inline fn Field.add(self, a: Int, b: Int) -> Int {

@@ -1,11 +1,10 @@
 // Exact products and inverses of power series over any Field. This chooses the method.
 
-import ./cyclic { Convolver, Operand, centered, min_size, size_for }
+import ./cyclic { Convolver, Operand, min_size, size_for }
 import ./field { Field }
+import ./rows { lanes }
+import ./short
 import ./sparse
-
-// Summing directly is quicker for up to this many terms.
-const direct_terms = 32
 
 // Keeps its tables and scratch space from one product to the next.
 pub type Multiplier {
@@ -29,8 +28,10 @@ pub fn Multiplier.multiply(edit self, left: [Int], right: [Int], edit out: [Int]
   require left.size >= out.size, right.size >= out.size
 
   (a, b) = (left[..out.size], right[..out.size])
-  if out.size <= direct_terms {
+  if out.size < lanes {
     sum_directly(@field, a, b, edit out)
+  } else if out.size <= short.max_terms {
+    short.multiply(@field, a, b, edit out)
   } else if @is_sparse(b) {
     sparse.multiply(@field, b, @exponents, a, edit out)
   } else if @is_sparse(a) {

@@ -57,6 +57,17 @@ test "a prime of every width is exact" {
   }
 }
 
+test "a short product of any length is the plain one" (seed: u32) {
+  var rng = random.new(seed)
+  prime = plain.primes[rng.below(plain.primes.size)]
+  var multiplier = Multiplier.new(try Field.modulo(prime))
+  for size in 0..=short.max_terms + 1 {
+    (a, b) =
+      (List.filled_by(size, _ => rng.below(prime)), List.filled_by(size, _ => rng.below(prime)))
+    multiplier.expect_plain_product(a, b, size)
+  }
+}
+
 test "a long product with a sparse factor is the plain one" {
   prime = each(2, 691, 9_223_372_036_854_775_783)
   var rng = random.new(1), sparse_factor = List.filled(17_000, 0)

@@ -4,7 +4,7 @@ import ./field { Field, Scalar }
 import ./rows { lanes, load, store, update, update_by_pairs }
 
 // A shorter run isn't worth sharing among the cores.
-const shared_size = 16_384
+pub const shared_size = 16_384
 
 // Calls `f(start, piece)` for pieces that make up `out`, on several cores if it's long.
 pub inline fn share(edit out: [Int], f: pure fn(Int, edit [Int])) {

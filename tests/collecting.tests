@@ -70,3 +70,36 @@ test "a collection closes later marks for good" {
   stack.discard(outer)
   expect not stack.is_open(outer) and not stack.is_open(successor)
 }
+
+test "an area with no debris stays as it is, and can be collected again" {
+  var stack = Stack.new(101)
+  start = stack.mark()
+  common = stack.series([7])
+  left = stack.list([common, common])
+  right = stack.list([left, common])
+  _ = stack.number(0)
+
+  var results = [right, left, right]
+  stack.collect(start, edit results)
+  expect results == [right, left, right] and stack.has(common) and stack.height == 3 + 4 + 4
+
+  left_only = stack.finish(start, left)
+  expect left_only == left and stack.item(left, 1) == common and stack.height == 3 + 4
+}
+
+test "long series slide intact, over a gap that's shorter or longer than they are" {
+  var stack = Stack.new(1_000_000_007)
+  start = stack.mark()
+  var results = List<Ref>()
+  gap = each(1, 17_000, 50_000)
+  for index in 0..3 {
+    if index != 1 { _ = stack.series_by(gap, _ => 0) }
+    results.push(stack.list([stack.series_by(40_000, at => 3 * at + index)]))
+  }
+
+  stack.finish_all(start, edit results)
+  expect stack.height == 3 * (40_002 + 3)
+  for index, list in results {
+    expect stack.coefficients(stack.item(list, 0)) == List.filled_by(40_000, at => 3 * at + index)
+  }
+}

@@ -1,0 +1,137 @@
+// Products of short series, by the schoolbook method, with all of their terms in vector registers.
+// Each sum is only reduced once.
+
+import ./field { Field }
+import ./rows { lanes, load, store }
+
+pub const max_terms = 4 * lanes
+
+// Below this prime, a sum of `max_terms` products of centered residues fits an Int.
+const narrow_limit = 1 << 30
+
+pub simd fn multiply(field: Field, a: [Int], b: [Int], edit out: [Int]) {
+  require lanes <= out.size <= max_terms, a.size == out.size, b.size == out.size
+
+  if out.size <= 2 * lanes {
+    multiply_rows<2>(field, a, b, edit out)
+  } else if out.size <= 3 * lanes {
+    multiply_rows<3>(field, a, b, edit out)
+  } else {
+    multiply_rows<4>(field, a, b, edit out)
+  }
+}
+
+// The last row may have lanes past the series' end. What's in them only affects others like them.
+inline fn multiply_rows<count>(field: Field, a: [Int], b: [Int], edit out: [Int]) {
+  require lanes * (count - 1) <= out.size <= lanes * count, out.size >= lanes
+  require a.size == out.size, b.size == out.size
+
+  (left, right) = (load_rows<count>(a), load_rows<count>(b))
+  product = if field.prime < narrow_limit {
+    narrow_product(field, left, right)
+  } else {
+    wide_product(field, left, right)
+  }
+
+  for index in 0..count - 1 { store(edit out, lanes * index, product[index]) }
+  last = window(product[count - 2], product[count - 1], out.size - lanes * (count - 1))
+  store(edit out, out.size - lanes, last)
+}
+
+inline fn narrow_product<count>(
+  field: Field,
+  left: [[Int; lanes]; count],
+  right: [[Int; lanes]; count],
+) -> [[Int; lanes]; count] {
+  (a, b) =
+    (map_rows(left, term => field.centered(term)), map_rows(right, term => field.centered(term)))
+  sums = convolve(a, b, 0, (sum, x, y) => sum +% Int(i32.wrap(x)) * Int(i32.wrap(y)))
+  map_rows(sums, sum => field.settle(sum, F64(sum) * field.reciprocal))
+}
+
+// As in `Field.times`, one factor is taken in halves, and each sum is kept twice: its low 64 bits
+// in an Int, and its rough size in a float.
+inline fn wide_product<count>(
+  field: Field,
+  left: [[Int; lanes]; count],
+  right: [[Int; lanes]; count],
+) -> [[Int; lanes]; count] {
+  (low_bits, low_sizes) = convolve_twice(map_rows(left, term => term & 0xffff_ffff), right)
+  raised = map_rows(right, term => field.scalar(term).high)
+  (high_bits, high_sizes) = convolve_twice(map_rows(left, term => term >> 32), raised)
+
+  var product = [[0; lanes]; count]
+  for index in 0..count {
+    for k in 0..lanes {
+      quotient = (low_sizes[index][k] + high_sizes[index][k]) * field.reciprocal
+      product[index][k] = field.settle(low_bits[index][k] +% high_bits[index][k], quotient)
+    }
+  }
+
+  product
+}
+
+inline fn convolve_twice<count>(
+  a: [[Int; lanes]; count],
+  b: [[Int; lanes]; count],
+) -> ([[Int; lanes]; count], [[F64; lanes]; count]) {
+  (a_sizes, b_sizes) = (map_rows(a, term => F64(term)), map_rows(b, term => F64(term)))
+  sizes = convolve(a_sizes, b_sizes, 0.0, (sum, x, y) => x.mul_add(y, sum))
+  (convolve(a, b, 0, (sum, x, y) => sum +% x *% y), sizes)
+}
+
+// Adds each term of `a` times all of `b`, shifted up by that term's exponent.
+inline fn convolve<T: Plain, count>(
+  a: [[T; lanes]; count],
+  b: [[T; lanes]; count],
+  zero: T,
+  add_product: fn(T, T, T) -> T,
+) -> [[T; lanes]; count] {
+  var sums = [[zero; lanes]; count]
+  for shift in 0..lanes {
+    for index in 0..count {
+      below = if index > 0 { b[index - 1] } else { [zero; lanes] }
+      shifted = window(below, b[index], lanes - shift)
+      for target in 0..count {
+        if target < index { continue }
+        for k in 0..lanes {
+          sums[target][k] = add_product(sums[target][k], a[target - index][shift], shifted[k])
+        }
+      }
+    }
+  }
+
+  sums
+}
+
+inline fn load_rows<count>(terms: [Int]) -> [[Int; lanes]; count] {
+  require lanes * (count - 1) <= terms.size <= lanes * count, terms.size >= lanes
+
+  var loaded = [[0; lanes]; count]
+  for index in 0..count - 1 { loaded[index] = load(terms, lanes * index) }
+  last = load(terms, terms.size - lanes)
+  loaded[count - 1] = window(last, last, lanes * count - terms.size)
+  loaded
+}
+
+// The row that starts at this lane of `low`, and goes on into `high`.
+inline fn window<T: Plain>(low: [T; lanes], high: [T; lanes], start: Int) -> [T; lanes] {
+  var row = [low[0]; lanes]
+  for k in 0..lanes {
+    row[k] = if start + k < lanes { low[(start + k) & 7] } else { high[(start + k) & 7] }
+  }
+
+  row
+}
+
+inline fn map_rows<T: Plain, count>(
+  terms: [[Int; lanes]; count],
+  f: fn(Int) -> T,
+) -> [[T; lanes]; count] {
+  var mapped = [[f(0); lanes]; count]
+  for index in 0..count {
+    for k in 0..lanes { mapped[index][k] = f(terms[index][k]) }
+  }
+
+  mapped
+}
