@@ -7,6 +7,7 @@ pub module
 
 part memory/compaction, memory/marks, series/linear, series/products
 
+import hint
 import ./memory/layout { is_stamp, trailer_size }
 import ./memory/policy as policies
 import ./modular/field { Field }
@@ -53,24 +54,25 @@ pub fn Stack.new(prime: Int, policy: Policy = Policy {}) -> Stack fails NotPrime
 pub fn Stack.prime(self) -> Int { @field.prime }
 
 // Makes a number, which is the value modulo the prime.
-pub fn Stack.number(edit self, value: Int) -> Ref {
+pub inline fn Stack.number(edit self, value: Int) -> Ref {
   residue = @field.reduce(value)
-  @push(:number, 1, (_, edit payload) => { payload[0] = residue })
+  @push(:number, 1, (_, _, edit payload) => { payload[0] = residue })
 }
 
 // Makes a list that points at the items, and doesn't copy them.
-pub fn Stack.list(edit self, items: [Ref]) -> Ref {
-  for item in items { @check(item) }
-  @push(:list, items.size, (_, edit payload) => {
-    for at, item in items { payload[at] = item.address }
+pub inline fn Stack.list(edit self, items: [Ref]) -> Ref {
+  @push(:list, items.size, (_, older, edit payload) => {
+    for at, item in items {
+      check(older, item)
+      payload[at] = item.address
+    }
   })
 }
 
 // Makes the series c[0] + c[1] q + c[2] q^2 + …, with each coefficient taken modulo the prime. How
 // many there are is its precision: the later ones are unknown, and not zero.
 pub fn Stack.series(edit self, coefficients: [Int]) -> Ref {
-  field = @field
-  @push(:series, coefficients.size, (_, edit payload) => {
+  @push(:series, coefficients.size, (field, _, edit payload) => {
     termwise.share(edit payload, (start, edit piece) => {
       termwise.reduce(field, coefficients[start..start + piece.size], edit piece)
     })
@@ -79,74 +81,87 @@ pub fn Stack.series(edit self, coefficients: [Int]) -> Ref {
 
 // Makes a series from a function that gives the coefficient for each exponent, in rising order.
 pub fn Stack.series_by(edit self, precision: Size, coefficient: fn(Int) -> Int) -> Ref {
-  field = @field
   @push(
     :series,
     precision,
-    (_, edit payload) => termwise.generate(field, edit payload, coefficient),
+    (field, _, edit payload) => termwise.generate(field, edit payload, coefficient),
   )
 }
 
 // Says whether a Ref is still good, which it is until its object is moved or freed.
-pub fn Stack.has(self, object: Ref) -> Bool {
-  object.address < @height and @words[object.address] == object.stamp
-}
+pub fn Stack.has(self, object: Ref) -> Bool { holds(@words[..@height], object) }
 
-pub fn Stack.kind(self, object: Ref) -> Kind { layout.kind(@shape(object)) }
+pub inline fn Stack.kind(self, object: Ref) -> Kind { layout.kind(@shape(object)) }
 
 // A list's length or a series' precision. For a number, it's 1.
-pub fn Stack.size(self, object: Ref) -> Size { layout.payload_size(@shape(object)) }
+pub inline fn Stack.size(self, object: Ref) -> Size { layout.payload_size(@shape(object)) }
 
 // A number's value, which is from 0 up to the prime.
-pub fn Stack.value(self, number: Ref) -> Int { @payload(number, :number).of(@words)[0] }
+pub inline fn Stack.value(self, number: Ref) -> Int { @payload(number, :number).of(@words)[0] }
 
-pub fn Stack.item(self, list: Ref, index: Size) -> Ref {
+pub inline fn Stack.item(self, list: Ref, index: Size) -> Ref {
   address = @payload(list, :list).of(@words)[index]
   Ref { address, stamp: @words[address] }
 }
 
 // Borrows a series' coefficients, each of which is from 0 up to the prime.
-pub fn Stack.coefficients(self, series: Ref) -> [Int] { @payload(series, :series).of(@words) }
+pub inline fn Stack.coefficients(self, series: Ref) -> [Int] {
+  @payload(series, :series).of(@words)
+}
 
 // Where a payload is. Unlike a slice, it can be held while the stack grows.
-data Span { start: Size, size: Size }
+data Span { start: Int, size: Size }
 
 fn Span.of(self, words: [Int]) -> [Int] { words[@start..@start + @size] }
 
-fn Stack.payload(self, object: Ref, kind: Kind) -> Span {
-  require @kind(object) == kind
+inline fn Stack.payload(self, object: Ref, kind: Kind) -> Span {
+  shape = @shape(object)
+  if not layout.is_kind(shape, kind) { panic("wrong kind: that Ref isn't to a {kind.name}") }
 
-  size = @size(object)
+  size = layout.payload_size(shape)
   Span { start: object.address - size, size }
 }
 
-fn Stack.shape(self, object: Ref) -> Int {
-  @check(object)
+inline fn Stack.shape(self, object: Ref) -> Int {
+  check(@words[..@height], object)
   @words[object.address + 1]
 }
 
-fn Stack.check(self, object: Ref) {
-  if not @has(object) { panic("stale Ref: its object was moved or freed") }
+inline fn holds(words: [Int], object: Ref) -> Bool {
+  object.address < words.size and words[object.address] == object.stamp
 }
 
-// Adds an object. `fill` is given the older objects' words, and sets all of the payload.
-inline fn Stack.push(edit self, kind: Kind, size: Size, fill: fn([Int], edit [Int])) -> Ref {
-  start = @height
-  object = @allocate(kind, size)
-  fill(@words[..start], edit @words[start..object.address])
-  object
+inline fn check(words: [Int], object: Ref) {
+  if not holds(words, object) { panic("stale Ref: its object was moved or freed") }
 }
 
-// Adds an object whose payload the caller has to set, since it may hold what a freed object left.
-fn Stack.allocate(edit self, kind: Kind, size: Size) -> Ref {
+// Adds an object. `fill` is given the older objects' words, and sets all of the payload, which may
+// hold what a freed object left.
+inline fn Stack.push(edit self, kind: Kind, size: Size, fill: fn(Field, [Int], edit [Int])) -> Ref {
+  (start, address) = (@height, @make_room(size))
+  fill(@field, @words[..start], edit @words[start..address])
+  @seal(kind, size)
+}
+
+// Makes sure that an object of this size fits on top, and returns the address that it would have.
+inline fn Stack.make_room(edit self, size: Size) -> Int {
   address = @height + size
-  end = address + trailer_size
-  if end > @words.size { @words.grow_to(end + spare_words, 0) }
+  if address + trailer_size > @words.size { @grow(address + trailer_size) }
+  address
+}
 
+fn Stack.grow(edit self, size: Size) {
+  hint.no_inline()
+  @words.grow_to(size + spare_words, 0)
+}
+
+// Makes an object of the payload that has been written on top.
+inline fn Stack.seal(edit self, kind: Kind, size: Size) -> Ref {
+  address = @height + size
   @last_stamp -= 1
   @words[address] = @last_stamp
   @words[address + 1] = layout.shape(kind, size)
-  @height = end
-  @peak_height = max(@peak_height, end)
+  @height = address + trailer_size
+  @peak_height = max(@peak_height, @height)
   Ref { address, stamp: @last_stamp }
 }

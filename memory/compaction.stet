@@ -65,12 +65,11 @@ inline fn Scan.pass_top_run(edit self, edit area: [Int], base: Size) {
   while @end > 0 {
     position = @end - trailer_size
     if is_stamp(area[position]) { break }
-    area.prefetch(position - lookahead)
-    area.prefetch(position - lookahead - 8)
+    fetch(area, position - lookahead)
     area[position] |= sign_bit
     shape = area[position + 1]
     @end = position - layout.payload_size(shape)
-    if layout.is_list(shape) {
+    if layout.is_kind(shape, :list) {
       for slot in @end..position {
         if area[slot] >= base { @mark(edit area, area[slot] - base) }
       }
@@ -86,10 +85,9 @@ inline fn Scan.pass_rest(edit self, edit area: [Int], base: Size) -> (Block, Int
     position = @end - trailer_size
     shape = area[position + 1]
     start = position - layout.payload_size(shape)
-    area.prefetch(position - lookahead)
-    area.prefetch(position - lookahead - 8)
+    fetch(area, position - lookahead)
     if not is_stamp(area[position]) {
-      if layout.is_list(shape) {
+      if layout.is_kind(shape, :list) {
         for slot in start..position {
           target = area[slot] - base
           if target < 0 { continue }
@@ -147,7 +145,7 @@ inline fn mend_top_run(
     position = end - trailer_size
     shape = area[position + 1]
     end = position - layout.payload_size(shape)
-    if not layout.is_list(shape) { continue }
+    if not layout.is_kind(shape, :list) { continue }
     for slot in end..position {
       address = area[slot]
       if address < base { continue }
@@ -160,34 +158,28 @@ inline fn mend_top_run(
   }
 }
 
-// Follows the trail up to the top run, mending each live object and the pointers to it. Neighbors
-// move together, as one run.
+// Follows the trail up to the top run, moving each live object and mending the pointers to it.
 inline fn slide(edit area: [Int], base: Size, edit results: [Ref], lowest: Block, limit: Int) {
-  var kept = 0, block = lowest, run_start = lowest.start
+  var kept = 0, block = lowest
   while block.start < limit {
-    position = block.start + layout.payload_size(block.shape)
-    end = position + trailer_size
-    area.prefetch(position + lookahead)
-    area.prefetch(position + lookahead + 8)
-    next = follow_trail(area, end)
-    area[end - 1] = block.shape
-    unthread(edit area, edit results, position, base + kept + (position - run_start))
+    size = layout.payload_size(block.shape)
+    position = block.start + size
+    fetch(area, position + lookahead)
+    next = follow_trail(area, position + trailer_size)
+    stamp = unthread(edit area, edit results, area[position], base + kept + size)
 
-    // A long object moves by itself, so that each core moves the part that it has in its cache.
-    if next.start > end or end - block.start >= termwise.shared_size {
-      move_down(edit area, run_start, kept, end - run_start)
-      kept += end - run_start
-      run_start = next.start
-    }
-
+    move_down(edit area, block.start, kept, size)
+    area[kept + size] = stamp
+    area[kept + size + 1] = block.shape
+    kept += size + trailer_size
     block = next
   }
 }
 
-// Gives an object's new address to each pointer in its chain, and puts its stamp back. Those
-// pointers are in newer objects, which haven't moved yet.
-inline fn unthread(edit area: [Int], edit results: [Ref], position: Int, new_address: Int) {
-  var link = area[position]
+// Gives an object's new address to each pointer in its chain, and returns its stamp. Those pointers
+// are in newer objects, which haven't moved yet.
+inline fn unthread(edit area: [Int], edit results: [Ref], first: Int, new_address: Int) -> Int {
+  var link = first
   while (link & stamp_bit) == 0 {
     link = if link < area.size {
       replace(edit area[link], new_address)
@@ -196,9 +188,17 @@ inline fn unthread(edit area: [Int], edit results: [Ref], position: Int, new_add
     }
   }
 
-  area[position] = link | sign_bit
+  link | sign_bit
 }
 
+// Asks for four lines of the cache, which is enough to cover a run of small objects.
+inline fn fetch(area: [Int], position: Int) {
+  if 0 <= position < area.size - 32 {
+    for line in 0..4 { area.prefetch(position + 8 * line) }
+  }
+}
+
+// A few words go singly, because a wide load has to wait for narrower stores that were just made.
 inline fn move_down(edit area: [Int], from: Int, to: Int, count: Int) {
   if from == to { return }
   if min(count, from - to) < termwise.shared_size {

@@ -16,10 +16,16 @@ pub const trailer_size = 2
 
 pub fn is_stamp(word: Int) -> Bool { word < 0 }
 
-pub fn shape(kind: Kind, payload_size: Size) -> Int { payload_size * 4 + Int(kind) }
+pub fn shape(kind: Kind, payload_size: Size) -> Int { payload_size * 256 + Int(kind) }
 
-pub fn payload_size(shape: Int) -> Int { shape >> 2 }
+pub fn payload_size(shape: Int) -> Size { Int(u64.wrap(shape) >> 8) }
 
-pub fn kind(shape: Int) -> Kind { Kind.all[shape & 3] }
+pub fn kind(shape: Int) -> Kind {
+  match shape & 3 {
+    0 => :number
+    1 => :list
+    else => :series
+  }
+}
 
-pub fn is_list(shape: Int) -> Bool { (shape & 3) == Int(Kind.list) }
+pub fn is_kind(shape: Int, wanted: Kind) -> Bool { (shape & 3) == Int(wanted) }

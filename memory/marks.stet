@@ -14,7 +14,7 @@ data Frame {
 
 // Names the top of the stack as a starting point. The objects that are made from now on are its
 // area.
-pub fn Stack.mark(edit self) -> Mark {
+pub inline fn Stack.mark(edit self) -> Mark {
   claim @is_open(result) and @base(result) == @height and @last_kept(result) == 0
 
   @marks_made += 1
@@ -35,10 +35,15 @@ pub fn Stack.collect(edit self, start: Mark, edit results: [Ref]) {
   claim @last_kept(start) == @height - @base(start)
   claim never allocates
 
+  @collect_area(start, edit results)
+}
+
+// `finish` gets its own copy of this, which is quicker for knowing that there's one result.
+inline fn Stack.collect_area(edit self, start: Mark, edit results: [Ref]) {
   base = @frames[start.depth].base
   for object in results {
     // An older result isn't checked, since that would read below the starting point.
-    if object.address >= base { @check(object) }
+    if object.address >= base { check(@words[..@height], object) }
   }
 
   kept = compact(edit @words[base..@height], base, edit results)
@@ -73,7 +78,8 @@ pub fn Stack.finish(edit self, start: Mark, answer: Ref) -> Ref {
   claim @keeps_below(old self, start)
 
   var results = [answer]
-  @finish_all(start, edit results)
+  @collect_area(start, edit results)
+  @frames.truncate(start.depth)
   results[0]
 }
 

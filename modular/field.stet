@@ -32,7 +32,7 @@ fn Field.passes_strong_test(self, base: Int) -> Bool {
   false
 }
 
-pub fn Field.reduce(self, number: Int) -> Int {
+pub inline fn Field.reduce(self, number: Int) -> Int {
   claim result == number.floor_mod(@prime)
 
   if 0 <= number < @prime { number } else { number.floor_mod(@prime) }

@@ -23,8 +23,14 @@ pub simd fn subtract(field: Field, left: [Int], right: [Int], edit out: [Int]) {
   update_by_pairs(edit out, left, right, (a, b, _) => field.subtract(a, b))
 }
 
-pub simd fn scale(field: Field, terms: [Int], factor: Scalar, edit out: [Int]) {
-  update(edit out, terms, (term, _) => field.times(factor, term))
+pub simd fn scale(field: Field, terms: [Int], factor: Int, edit out: [Int]) {
+  if field.prime < 1 << 32 {
+    ratio = F64(factor) * field.reciprocal
+    update(edit out, terms, (term, _) => field.settle(term *% factor, F64(term) * ratio))
+  } else {
+    scalar = field.scalar(factor)
+    update(edit out, terms, (term, _) => field.times(scalar, term))
+  }
 }
 
 pub simd fn reduce(field: Field, numbers: [Int], edit out: [Int]) {

@@ -13,11 +13,10 @@ pub fn Stack.subtract(edit self, left: Ref, right: Ref) -> Ref {
 
 // Multiplies each coefficient by the factor.
 pub fn Stack.scale(edit self, series: Ref, factor: Int) -> Ref {
-  field = @field
-  scalar = field.scalar(field.reduce(factor))
-  @derive(series, @size(series), (terms, edit out) => {
+  residue = @field.reduce(factor)
+  @derive(series, @size(series), (field, terms, edit out) => {
     termwise.share(edit out, (start, edit piece) => {
-      termwise.scale(field, terms[start..start + piece.size], scalar, edit piece)
+      termwise.scale(field, terms[start..start + piece.size], residue, edit piece)
     })
   })
 }
@@ -26,12 +25,12 @@ pub fn Stack.scale(edit self, series: Ref, factor: Int) -> Ref {
 pub fn Stack.truncate(edit self, series: Ref, precision: Size) -> Ref {
   require precision <= @size(series)
 
-  @derive(series, precision, (terms, edit out) => out.copy_from(terms[..precision]))
+  @derive(series, precision, (_, terms, edit out) => out.copy_from(terms[..precision]))
 }
 
 // Multiplies by q^places.
 pub fn Stack.shift(edit self, series: Ref, places: Size) -> Ref {
-  @derive(series, @size(series) + places, (terms, edit out) => {
+  @derive(series, @size(series) + places, (_, terms, edit out) => {
     out[..places].fill(0)
     out[places..].copy_from(terms)
   })
@@ -41,7 +40,7 @@ pub fn Stack.shift(edit self, series: Ref, places: Size) -> Ref {
 pub fn Stack.dilate(edit self, series: Ref, step: Size) -> Ref {
   require step >= 1
 
-  @derive(series, @size(series) * step, (terms, edit out) => {
+  @derive(series, @size(series) * step, (_, terms, edit out) => {
     out.fill(0)
     for exponent, term in terms { out[exponent * step] = term }
   })
@@ -51,15 +50,14 @@ pub fn Stack.dilate(edit self, series: Ref, step: Size) -> Ref {
 pub fn Stack.decimate(edit self, series: Ref, step: Size) -> Ref {
   require step >= 1
 
-  @derive(series, @size(series).ceil_div(step), (terms, edit out) => {
+  @derive(series, @size(series).ceil_div(step), (_, terms, edit out) => {
     for exponent in 0..out.size { out[exponent] = terms[exponent * step] }
   })
 }
 
 // The operator q d/dq, which multiplies each coefficient by its exponent.
 pub fn Stack.theta(edit self, series: Ref) -> Ref {
-  field = @field
-  @derive(series, @size(series), (terms, edit out) => {
+  @derive(series, @size(series), (field, terms, edit out) => {
     for exponent, term in terms { out[exponent] = field.multiply(term, field.reduce(exponent)) }
   })
 }
@@ -69,10 +67,10 @@ inline fn Stack.derive(
   edit self,
   series: Ref,
   precision: Size,
-  fill: fn([Int], edit [Int]),
+  fill: fn(Field, [Int], edit [Int]),
 ) -> Ref {
   terms = @payload(series, :series)
-  @push(:series, precision, (older, edit out) => fill(terms.of(older), edit out))
+  @push(:series, precision, (field, older, edit out) => fill(field, terms.of(older), edit out))
 }
 
 // Makes a series from two others. `fill` is given the same stretch of all three.
@@ -82,9 +80,8 @@ inline fn Stack.combine(
   right: Ref,
   fill: pure fn(Field, [Int], [Int], edit [Int]),
 ) -> Ref {
-  field = @field
   (a, b) = (@payload(left, :series), @payload(right, :series))
-  @push(:series, min(a.size, b.size), (older, edit out) => {
+  @push(:series, min(a.size, b.size), (field, older, edit out) => {
     termwise.share(edit out, (start, edit piece) => {
       end = start + piece.size
       fill(field, a.of(older)[start..end], b.of(older)[start..end], edit piece)

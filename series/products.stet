@@ -65,8 +65,7 @@ inline fn Stack.push_product(
   precision: Size,
   fill: fn(edit Multiplier, [Int], edit [Int]),
 ) -> Ref {
-  start = @height
-  series = @allocate(:series, precision)
-  fill(edit @multiplier, @words[..start], edit @words[start..series.address])
-  series
+  (start, address) = (@height, @make_room(precision))
+  fill(edit @multiplier, @words[..start], edit @words[start..address])
+  @seal(:series, precision)
 }

@@ -19,4 +19,4 @@ expect_panic() {
 "$folder/misuse" no-mistake
 for use in read store multiply keep; do expect_panic "$use-stale" "stale Ref"; done
 expect_panic closed-mark is_open
-expect_panic wrong-kind "require @kind"
+expect_panic wrong-kind "wrong kind"
