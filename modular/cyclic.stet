@@ -3,15 +3,16 @@
 // Few primes have the roots of unity for a transform, so a product is usually worked out over the
 // integers, from its remainders modulo some helper primes that do.
 //
-// The first two levels of a transform leave four blocks. Each core makes its own block straight
-// from the operands, and keeps it in its own cache until it has been multiplied. Then one more pass
-// joins the blocks and the primes. So the cores wait for each other only twice.
+// A transform's values are in four quarters. Its first two levels only mix values at the same place
+// in each quarter, so a core takes the same strip of all four. For the rest, it takes one quarter.
+//
+// Every pass writes all the values that it reads. A line of the cache then just moves from core to
+// core, which costs far less than writing to one that another core still has a copy of.
 
-import arrays
 import parallel
 import ./field { Field }
 import ./floats { Factor, Modulus, prime_limit }
-import ./rows { lanes, load, nearest, store, update }
+import ./rows { lanes, load, load_part, nearest, store, store_part, update }
 import ./transform { Transform, block_count, min_block_size, supports }
 
 // They're just below 2^48, and have the roots for more terms than a machine could hold.
@@ -21,12 +22,12 @@ const helpers: List<Field> =
 pub const min_size = 4 * min_block_size
 
 // A smaller transform isn't worth sharing among the cores.
-const shared_size = 4096
+const shared_size = 8192
 
-// A pass that has several steps does this many values at a time, so that they stay in the cache.
-const strip_size = 1024
+// Four strips of this size stay in the first-level cache through all the steps of a pass.
+const strip_size = 512
 
-// This keeps blocks whose size is a power of two from competing for the same lines of the cache.
+// This keeps quarters whose size is a power of two from competing for the same lines of the cache.
 const padding = 9 * lanes
 
 // The least size from `terms` up that a transform can have.
@@ -53,7 +54,7 @@ pub fn Convolver.new(field: Field) -> Convolver {
 }
 
 // How many helpers settle an integer that's no further from zero than this. Their product is more
-// than twice as large, with a margin for the rounding here and in `join_strip`.
+// than twice as large, with a margin for the rounding here and in `Share.add`.
 fn helpers_for(bound: F64) -> Size {
   var product = 1.0
   for index, helper in helpers {
@@ -64,264 +65,265 @@ fn helpers_for(bound: F64) -> Size {
   panic("a sum of 2^56 products of Ints has fewer bits than the helpers")
 }
 
-// Sets `out` to terms of the product modulo x^size - 1, after skipping some quarters of it.
+// Which term of a product to start from.
+pub type Start = lowest | middle
+
+// Sets `out` to terms of the product modulo x^size - 1.
 pub fn Convolver.multiply(
   edit self,
   size: Size,
   a: Operand,
   b: Operand,
-  skipped_quarters: Size,
+  start: Start,
   edit out: [Int],
 ) {
   require size == size_for(size), a.terms.size <= size, b.terms.size <= size
-  require skipped_quarters * size / 4 + out.size <= size
+  require out.size <= if start is :lowest { size } else { size / 2 }
 
   bound = F64(a.largest) * F64(b.largest) * F64(min(a.nonzero, b.nonzero))
   (first, count) = if supports(@field, size) { (helpers.size, 1) } else { (0, helpers_for(bound)) }
-  for index in first..first + count { @transforms[index].prepare(size) }
-  transforms = @transforms[first..first + count]
-
-  is_square = a.terms == b.terms
-  layout = Layout { quarter: size / 4, blocks: count + Int(not is_square) }
-  @scratch.grow_to(4 * layout.share(), 0.0)
-  edit scratch = @scratch[..4 * layout.share()]
+  layout = Layout.new(size)
+  room = 4 * layout.stride()
+  others_room = if a.terms == b.terms { 0 } else { room }
+  wraps_room = if count == 1 { 0 } else { out.size.round_up(layout.quarter) }
+  @scratch.grow_to(room + others_room + wraps_room, 0.0)
 
   field = @field
-  for_each_block(edit scratch, size, (block, edit share) => {
-    for index, transform in transforms {
-      share.edit_split(layout.stride() * count, (edit products, edit spare) => {
-        edit values = products.chunk(index, layout.stride())[..layout.quarter]
-        edit others = spare.first_items(layout.quarter)
-        if not is_square {
-          load_block(field, transform, b, block, edit others)
-          transform.evaluate(edit others, block)
-        }
-
-        load_block(field, transform, a, block, edit values)
-        transform.multiply(edit values, others, block)
+  for index in 0..count {
+    @transforms[first + index].prepare(size)
+    transform = @transforms[first + index]
+    @scratch.edit_split(room + others_room, (edit both, edit wraps) => {
+      both.edit_split(room, (edit values, edit others) => {
+        convolve(field, transform, layout, a, b, edit values, edit others)
+        share = Share.new(field, transform, size, index, count)
+        finish(transform, share, layout, start, edit values, edit wraps[..wraps_room], edit out)
       })
-    }
-  })
-
-  join_blocks(Joiner.new(field, transforms, size), layout, scratch, skipped_quarters, edit out)
-}
-
-// Each quarter of the scratch space has a block for each prime, and one for a second operand.
-data Layout { quarter: Size, blocks: Size }
-
-fn Layout.stride(self) -> Size { @quarter + padding }
-fn Layout.share(self) -> Size { @blocks * @stride() }
-
-inline fn for_each_block(edit scratch: [F64], size: Size, f: pure fn(Int, edit [F64])) {
-  share = scratch.size / 4
-  if size < shared_size {
-    for block in 0..4 { f(block, edit scratch.chunk(block, share)) }
-  } else {
-    parallel.each_index(4, block => f(block, edit scratch.chunk(block, share)))
+    })
   }
 }
 
-// Sets `values` to the operand modulo x^values.size - r, where r is 1, -1, i or -i.
-simd fn load_block(
+// The size of a quarter and of a strip of one, and how many cores share the quarters.
+data Layout { quarter: Size, width: Size, cores: Size }
+
+fn Layout.new(size: Size) -> Layout {
+  quarter = size / 4
+  if size < shared_size { return Layout { quarter, width: quarter, cores: 1 } }
+  Layout { quarter, width: strip_size, cores: 4 }
+}
+
+fn Layout.stride(self) -> Size { @quarter + padding }
+fn Layout.strips(self) -> Size { @quarter / @width }
+
+// Lends `f` the four runs of this size that start the items. Later ones may be short or empty.
+inline fn edit_quarters<T: Plain>(
+  edit items: [T],
+  size: Size,
+  f: fn(edit [T], edit [T], edit [T], edit [T]),
+) {
+  items.edit_split(min(2 * size, items.size), (edit lower, edit upper) => {
+    lower.edit_split(min(size, lower.size), (edit first, edit second) => {
+      upper.edit_split(min(size, upper.size), (edit third, edit fourth) => {
+        f(edit first, edit second, edit third, edit fourth)
+      })
+    })
+  })
+}
+
+// Multiplies modulo one prime, apart from joining the last two levels. A square has no `others`.
+fn convolve(
   field: Field,
   transform: Transform,
+  layout: Layout,
+  a: Operand,
+  b: Operand,
+  edit values: [F64],
+  edit others: [F64],
+) {
+  load_operand(field, transform, layout, a, edit values)
+  if not others.is_empty() { load_operand(field, transform, layout, b, edit others) }
+
+  (stride, blocks) = (layout.stride(), 4 / layout.cores)
+  other_stride = others.size / 4
+  parallel.each_index(layout.cores, core => {
+    edit own_values = values.chunk(core, blocks * stride)
+    edit own_others = others.chunk(core, blocks * other_stride)
+    for index in 0..blocks {
+      edit other = own_others.chunk(index, other_stride).first_items(layout.quarter)
+      block = core * blocks + index
+      if not other.is_empty() { transform.evaluate(edit other, block) }
+      transform.multiply(edit own_values.chunk(index, stride)[..layout.quarter], other, block)
+    }
+  })
+}
+
+fn load_operand(
+  field: Field,
+  transform: Transform,
+  layout: Layout,
   operand: Operand,
-  block: Size,
   edit values: [F64],
 ) {
-  modulus = transform.modulus
-  turn = if block < 2 { 1.0 } else { transform.quarter_turn() }
-  root = if block % 2 == 0 { turn } else { -turn }
-  square = if block < 2 { 1.0 } else { -1.0 }
-  weights = [1.0, root, square, square * root]
+  (quarter, width, modulus) = (layout.quarter, layout.width, transform.modulus)
+  edit_quarters(
+    edit values,
+    layout.stride(),
+    (edit first, edit second, edit third, edit fourth) => {
+      parallel.each_index(layout.strips(), strip => {
+        edit a = first.chunk(strip, width)
+        edit b = second.chunk(strip, width)
+        edit c = third.chunk(strip, width)
+        edit d = fourth.chunk(strip, width)
+        load_strip(field, modulus, operand, strip * width, edit a)
+        load_strip(field, modulus, operand, strip * width + quarter, edit b)
+        load_strip(field, modulus, operand, strip * width + 2 * quarter, edit c)
+        load_strip(field, modulus, operand, strip * width + 3 * quarter, edit d)
+        transform.split_quarters(edit a, edit b, edit c, edit d)
+      })
+    },
+  )
+}
 
+// Sets the strip to the operand's terms from `start` on, as numbers of a size up to about 1/2.
+simd fn load_strip(
+  field: Field,
+  modulus: Modulus,
+  operand: Operand,
+  start: Size,
+  edit strip: [F64],
+) {
+  terms = operand.terms[min(start, operand.terms.size)..].first_items(strip.size)
+  strip[terms.size..].fill(0.0)
   if operand.largest < prime_limit / 2 {
-    add_quarters(modulus, operand.terms, weights, edit values, term => F64(field.centered(term)))
+    update(edit strip[..terms.size], terms, (term, _) => F64(field.centered(term)))
   } else {
-    add_quarters(modulus, operand.terms, weights, edit values, term => {
+    update(edit strip[..terms.size], terms, (term, _) => {
       number = field.centered(term)
       modulus.reduce(F64(number & ~0xffff)) + F64(number & 0xffff)
     })
   }
 }
 
-inline fn add_quarters(
-  modulus: Modulus,
-  terms: [Int],
-  weights: [F64; 4],
+// Joins the last two levels, and adds one prime's share to `out`.
+fn finish(
+  transform: Transform,
+  share: Share,
+  layout: Layout,
+  start: Start,
   edit values: [F64],
-  convert: fn(Int) -> F64,
+  edit wraps: [F64],
+  edit out: [Int],
 ) {
-  quarter = values.size
-  for start in 0..quarter by strip_size {
-    edit strip = values[start..min(start + strip_size, quarter)]
-    lowest = terms[min(start, terms.size)..].first_items(strip.size)
-    update(edit strip[..lowest.size], lowest, (term, _) => convert(term))
-    strip[lowest.size..].fill(0.0)
+  (width, wraps_width) = (layout.width, wraps.size / layout.strips())
+  edit_quarters(
+    edit values,
+    layout.stride(),
+    (edit first, edit second, edit third, edit fourth) => {
+      edit_quarters(edit out, layout.quarter, (edit out_a, edit out_b, edit out_c, edit out_d) => {
+        parallel.each_index(out_a.size.ceil_div(width), strip => {
+          edit a = first.chunk(strip, width)
+          edit b = second.chunk(strip, width)
+          edit c = third.chunk(strip, width)
+          edit d = fourth.chunk(strip, width)
+          transform.join_quarters(start is :middle, edit a, edit b, edit c, edit d)
 
-    for index in 1..4 {
-      higher = terms[min(index * quarter + start, terms.size)..].first_items(strip.size)
-      weight = modulus.factor(weights[index])
-      update(edit strip[..higher.size], higher, (term, sum) => {
-        sum + modulus.times(weight, convert(term))
+          edit sums = wraps.chunk(strip, wraps_width)
+          share.add(a, edit sums, 0, edit out_a.chunk_up_to(strip, width))
+          if strip * width < out_b.size {
+            share.add(b, edit sums, width, edit out_b.chunk_up_to(strip, width))
+          }
+
+          if strip * width < out_c.size {
+            share.add(c, edit sums, 2 * width, edit out_c.chunk_up_to(strip, width))
+          }
+
+          if strip * width < out_d.size {
+            share.add(d, edit sums, 3 * width, edit out_d.chunk_up_to(strip, width))
+          }
+        })
       })
-    }
-  }
+    },
+  )
 }
 
-// By the Chinese remainder theorem, a term is Σ y M / p - k M. There M is the product of the
-// primes, y is the remainder modulo p divided by M / p, and k is the nearest integer to Σ y / p.
-data Joiner {
+// What one prime p adds to a term. By the Chinese remainder theorem, the term is Σ y M / p - k M.
+// There M is the product of the primes, y is the remainder modulo p divided by M / p, and k is the
+// nearest integer to Σ y / p, which is called `wraps`.
+data Share {
   field: Field,
-  count: Size,
-  primes: [JoinedPrime; 4],
-  product: Int,  // M, modulo the field's prime.
-}
-
-data JoinedPrime {
   modulus: Modulus,
-  inverse_turn: Factor,
   scale: Factor,  // This divides by M / p, and by the factor that the transform left.
   weight: Int,    // M / p, modulo the field's prime.
+  product: Int,   // M, modulo the field's prime.
+  is_first: Bool,
+  is_last: Bool,
 }
 
 // For each number of helpers, the inverse of M / p modulo each p.
 const helper_inverses: List<List<Int>> = List.filled_by(helpers.size + 1, count => {
-  helpers[..count].map(helper => helper.inverse(product_of(helpers[..count], helper.prime, helper)))
+  List.filled_by(count, index => helpers[index].inverse(cofactor(count, index, helpers[index])))
 })
 
-// The residue of the product of all the primes but one.
-fn product_of(fields: [Field], omitted: Int, modulo: Field) -> Int {
+// The residue of M / p, where p is one of the first `count` helpers.
+fn cofactor(count: Size, index: Size, modulo: Field) -> Int {
   var product = 1
-  for field in fields {
-    if field.prime != omitted {
-      product = modulo.multiply(product, modulo.reduce(field.prime))
+  for other, helper in helpers[..count] {
+    if other != index {
+      product = modulo.multiply(product, modulo.reduce(helper.prime))
     }
   }
 
   product
 }
 
-fn Joiner.new(field: Field, transforms: [Transform], size: Size) -> Joiner {
-  count = transforms.size
-  primes = arrays.map([0, 1, 2, 3], at => {
-    index = min(at, count - 1)
-    (own, modulus) = (transforms[index].field, transforms[index].modulus)
-    inverse_count = own.prime - (own.prime - 1) / block_count(size)
-    scale = own.multiply(inverse_count, helper_inverses[count][index])
-    JoinedPrime {
-      modulus,
-      inverse_turn: modulus.factor(-transforms[index].quarter_turn()),
-      scale: modulus.factor(modulus.reduce(F64(scale))),
-      weight: field.centered(product_of(helpers[..count], helpers[index].prime, field)),
-    }
-  })
-
-  product = field.multiply(field.reduce(primes[0].weight), field.reduce(transforms[0].field.prime))
-  Joiner { field, count, primes, product }
-}
-
-// Each pass does the same strip of all the quarters of `out`, since those read the same values.
-fn join_blocks(joiner: Joiner, layout: Layout, scratch: [F64], skipped: Size, edit out: [Int]) {
-  quarter = layout.quarter
-  if 4 * quarter < shared_size {
-    for index in 0..out.size.ceil_div(quarter) {
-      join_strip(joiner, layout, scratch, skipped + index, 0, edit out.chunk_up_to(index, quarter))
-    }
-
-    return
+fn Share.new(field: Field, transform: Transform, size: Size, index: Size, count: Size) -> Share {
+  (own, modulus) = (transform.field, transform.modulus)
+  inverse_count = own.prime - (own.prime - 1) / block_count(size)
+  scale = own.multiply(inverse_count, helper_inverses[count][index])
+  weight = cofactor(count, index, field)
+  Share {
+    field,
+    modulus,
+    scale: modulus.factor(modulus.reduce(F64(scale))),
+    weight,
+    product: field.multiply(weight, field.reduce(own.prime)),
+    is_first: index == 0,
+    is_last: index == count - 1,
   }
-
-  width = min(quarter / 4, strip_size)
-  out.edit_split(min(2 * quarter, out.size), (edit lower, edit upper) => {
-    lower.edit_split(min(quarter, lower.size), (edit first, edit second) => {
-      upper.edit_split(min(quarter, upper.size), (edit third, edit fourth) => {
-        parallel.each_index(first.size.ceil_div(width), strip => {
-          start = strip * width
-          join_strip(joiner, layout, scratch, skipped, start, edit first.chunk_up_to(strip, width))
-          if start < second.size {
-            join_strip(
-              joiner,
-              layout,
-              scratch,
-              skipped + 1,
-              start,
-              edit second.chunk_up_to(strip, width),
-            )
-          }
-
-          if start < third.size {
-            join_strip(
-              joiner,
-              layout,
-              scratch,
-              skipped + 2,
-              start,
-              edit third.chunk_up_to(strip, width),
-            )
-          }
-
-          if start < fourth.size {
-            join_strip(
-              joiner,
-              layout,
-              scratch,
-              skipped + 3,
-              start,
-              edit fourth.chunk_up_to(strip, width),
-            )
-          }
-        })
-      })
-    })
-  })
 }
 
-// Sets `out` to the product's terms from `start` on in one of its quarters.
-simd fn join_strip(
-  joiner: Joiner,
-  layout: Layout,
-  scratch: [F64],
-  quarter: Size,
-  start: Size,
-  edit out: [Int],
-) {
-  (field, stride, share) = (joiner.field, layout.stride(), layout.share())
-  inner_sign = if quarter % 2 == 0 { 1.0 } else { -1.0 }
-  outer_sign = if quarter < 2 { 1.0 } else { -1.0 }
+// The terms' running values of `wraps` start at `offset`. A lone prime needs none.
+simd fn Share.add(self, values: [F64], edit wraps: [F64], offset: Size, edit out: [Int]) {
+  field = @field
+  (weight_ratio, product_ratio) =
+    (F64(@weight) * field.reciprocal, F64(@product) * field.reciprocal)
   for at in 0..out.size by lanes {
-    var low_bits = [0; lanes], sum = [0.0; lanes], wraps = [0.0; lanes]
-    for index in 0..joiner.count {
-      JoinedPrime { modulus, inverse_turn, scale, weight } = joiner.primes[index]
-      place = index * stride + start + at
-      (a, b) = (load(scratch, place), load(scratch, place + share))
-      (c, d) = (load(scratch, place + 2 * share), load(scratch, place + 3 * share))
-      var upper = [0.0; lanes]
-      for k in 0..lanes { upper[k] = d[k].mul_add(inner_sign, c[k]) }
-      if quarter % 2 == 1 {
-        for k in 0..lanes { upper[k] = modulus.times(inverse_turn, upper[k]) }
-      }
-
-      for k in 0..lanes {
-        y = modulus.times(scale, upper[k].mul_add(outer_sign, b[k].mul_add(inner_sign, a[k])))
-        low_bits[k] +%= nearest(y) *% weight
-        sum[k] = y.mul_add(F64(weight), sum[k])
-        wraps[k] = y.mul_add(modulus.reciprocal, wraps[k])
-      }
+    var row = load(values, at), sums = [0.0; lanes], terms = [0; lanes]
+    if not @is_first {
+      (sums, terms) = (load(wraps, offset + at), load_part(out, at))
     }
 
-    var row = [0; lanes]
     for k in 0..lanes {
-      whole = nearest(wraps[k])
-      quotient = F64(whole).mul_add(-F64(joiner.product), sum[k]) * field.reciprocal
-      row[k] = field.settle(low_bits[k] -% whole *% joiner.product, quotient)
+      row[k] = @modulus.times(@scale, row[k])
+      sums[k] = row[k].mul_add(@modulus.reciprocal, sums[k])
     }
 
-    if at + lanes <= out.size {
-      store(edit out, at, row)
+    if @is_last {
+      for k in 0..lanes {
+        whole = nearest(sums[k])
+        quotient = row[k].mul_add(weight_ratio, -F64(whole) * product_ratio)
+        terms[k] = field.add(
+          terms[k],
+          field.settle(nearest(row[k]) *% @weight -% whole *% @product, quotient),
+        )
+      }
     } else {
-      tail = row
-      out[at..].copy_from(tail[..out.size - at])
+      store(edit wraps, offset + at, sums)
+      for k in 0..lanes {
+        terms[k] =
+          field.add(terms[k], field.settle(nearest(row[k]) *% @weight, row[k] * weight_ratio))
+      }
     }
+
+    store_part(edit out, at, terms)
   }
 }

@@ -4,27 +4,27 @@ import ./plain
 fn Convolver.product(edit self, size: Size, a: [Int], b: [Int], largest: Int) -> List<Int> {
   var out = List.filled(size, -1)
   left = Operand { terms: a, largest, nonzero: a.size }
-  @multiply(size, left, Operand { terms: b, largest, nonzero: b.size }, 0, edit out)
+  @multiply(size, left, Operand { terms: b, largest, nonzero: b.size }, :lowest, edit out)
   out
 }
 
-test "it gives any stretch of the plain cyclic product" (seed: u32) {
+test "it gives the plain cyclic product, from its start or its middle" (seed: u32) {
   var rng = random.new(seed)
   prime = plain.primes[rng.below(plain.primes.size)]
   size = size_for(rng.below(2 * shared_size))
   a = List.filled_by(rng.below(size + 1), _ => rng.below(prime))
   b = if rng.below(2) == 0 { a } else { List.filled_by(rng.below(size + 1), _ => rng.below(prime)) }
-  skipped = rng.below(4)
+  (start, skip) = if rng.below(2) == 0 { (Start.lowest, 0) } else { (Start.middle, size / 2) }
 
   var convolver = Convolver.new(try Field.modulo(prime))
-  var out = List.filled(1 + rng.below(size - skipped * size / 4), -1)
+  var out = List.filled(1 + rng.below(size - skip), -1)
   left = Operand { terms: a, largest: prime / 2, nonzero: a.size }
   right = Operand { terms: b, largest: prime / 2, nonzero: b.size }
-  convolver.multiply(size, left, right, skipped, edit out)
+  convolver.multiply(size, left, right, start, edit out)
 
   expect out.all(term => 0 <= term < prime)
   for at in [0, out.size - 1] + List.filled_by(8, _ => rng.below(out.size)) {
-    exponent = skipped * size / 4 + at
+    exponent = skip + at
     wrapped = plain.product_term(a, b, exponent + size, prime)
     expect out[at] == plain.plus(plain.product_term(a, b, exponent, prime), wrapped, prime)
   }
@@ -53,7 +53,7 @@ test "all four helpers can be joined" (seed: u32) {
   terms = List.filled_by(100, _ => rng.below(prime))
   operand = Operand { terms, largest: prime / 2, nonzero: 1 << 56 }
   var out = List.filled(200, -1)
-  convolver.multiply(min_size, operand, operand, 0, edit out)
+  convolver.multiply(min_size, operand, operand, :lowest, edit out)
   expect out == List.filled_by(200, at => plain.product_term(terms, terms, at, prime))
 }
 

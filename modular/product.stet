@@ -55,7 +55,7 @@ fn Multiplier.multiply_by_transforms(edit self, left: [Int], right: [Int], edit 
   terms = a.terms.size + b.terms.size - 1
   wanted = min(terms, out.size)
   size = size_for(max(wanted, terms - terms / 16))
-  @convolver.multiply(size, a, b, 0, edit out[..wanted])
+  @convolver.multiply(size, a, b, :lowest, edit out[..wanted])
   out[wanted..].fill(0)
   if terms > size { @multiply(left, right, edit out[..terms - size]) }
 }
@@ -80,7 +80,7 @@ pub fn Multiplier.invert(edit self, terms: [Int], edit out: [Int]) {
     // The product's highest terms wrap around onto the first half, which isn't wanted.
     error = List.filled(out.size - known, 0)
     (f, g) = (measured(@field, terms), measured(@field, out[..known]))
-    @convolver.multiply(2 * known, f, g, 2, edit error)
+    @convolver.multiply(2 * known, f, g, :middle, edit error)
   } else {
     error = List.filled(out.size, 0)
     out[known..].fill(0)

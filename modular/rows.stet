@@ -23,6 +23,23 @@ pub inline fn store<T: Plain>(edit items: [T], at: Size, row: [T; lanes]) {
   for lane in 0..lanes { items[at + lane] = row[lane] }
 }
 
+// Like `load`, but any lanes that are past the items' end get zero.
+pub inline fn load_part(items: [Int], at: Size) -> [Int; lanes] {
+  if at + lanes <= items.size { return load(items, at) }
+  var padded = [0; lanes]
+  padded[..items.size - at].copy_from(items[at..])
+  padded
+}
+
+// Like `store`, but it leaves out any lanes that are past the items' end.
+pub inline fn store_part(edit items: [Int], at: Size, row: [Int; lanes]) {
+  if at + lanes <= items.size {
+    store(edit items, at, row)
+  } else {
+    items[at..].copy_from(row[..items.size - at])
+  }
+}
+
 // Replaces each item by `f(source, item)`, where `source` is at the same place in `sources`.
 pub inline fn update<T: Plain>(edit items: [T], sources: [Int], f: fn(Int, T) -> T) {
   update_by_pairs(edit items, sources, sources, (source, _, item) => f(source, item))

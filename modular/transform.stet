@@ -71,8 +71,58 @@ simd fn double_table(modulus: Modulus, edit roots: List<F64>, step: Int) {
   })
 }
 
-// The square root of -1 that the second level splits by.
-pub fn Transform.quarter_turn(self) -> F64 { @roots[1] }
+// Does the first two levels, on the same strip of each quarter. Each quarter is then a block. All
+// the roots here are 1, apart from one square root of -1.
+pub simd fn Transform.split_quarters(
+  self,
+  edit first: [F64],
+  edit second: [F64],
+  edit third: [F64],
+  edit fourth: [F64],
+) {
+  root = @modulus.factor(@roots[1])
+  sweep_strips(edit first, edit second, edit third, edit fourth, ((a, b, c, d)) => {
+    turned = @modulus.times(root, b - d)
+    ((a + c) + (b + d), (a + c) - (b + d), (a - c) + turned, (a - c) - turned)
+  })
+}
+
+// Undoes `split_quarters`, apart from a factor of four, and can swap the result's two halves.
+pub simd fn Transform.join_quarters(
+  self,
+  swaps_halves: Bool,
+  edit first: [F64],
+  edit second: [F64],
+  edit third: [F64],
+  edit fourth: [F64],
+) {
+  sign = if swaps_halves { -1.0 } else { 1.0 }
+  root = @modulus.factor(sign * @inverse_roots[1])
+  sweep_strips(edit first, edit second, edit third, edit fourth, ((a, b, c, d)) => {
+    (sum, turned) = (sign * (c + d), @modulus.times(root, c - d))
+    ((a + b) + sum, (a - b) + turned, (a + b) - sum, (a - b) - turned)
+  })
+}
+
+inline fn sweep_strips(
+  edit first: [F64],
+  edit second: [F64],
+  edit third: [F64],
+  edit fourth: [F64],
+  step: fn(Four) -> Four,
+) {
+  require second.size == first.size, third.size == first.size, fourth.size == first.size
+
+  for row in 0..first.size / lanes {
+    at = row * lanes
+    var a = load(first, at), b = load(second, at), c = load(third, at), d = load(fourth, at)
+    for k in 0..lanes { (a[k], b[k], c[k], d[k]) = step((a[k], b[k], c[k], d[k])) }
+    store(edit first, at, a)
+    store(edit second, at, b)
+    store(edit third, at, c)
+    store(edit fourth, at, d)
+  }
+}
 
 // Replaces a block's coefficients by the form that `multiply` takes for its other factor.
 pub fn Transform.evaluate(self, edit values: [F64], block: Size) {
