@@ -2,7 +2,7 @@
 
 import ./cyclic { Convolver, Operand, min_size, size_for }
 import ./field { Field }
-import ./rows { lanes }
+import ./medium
 import ./short
 import ./sparse
 
@@ -28,14 +28,15 @@ pub fn Multiplier.multiply(edit self, left: [Int], right: [Int], edit out: [Int]
   require left.size >= out.size, right.size >= out.size
 
   (a, b) = (left[..out.size], right[..out.size])
-  if out.size < lanes {
-    sum_directly(@field, a, b, edit out)
-  } else if out.size <= short.max_terms {
+  if out.is_empty() { return }
+  if out.size <= short.max_terms {
     short.multiply(@field, a, b, edit out)
   } else if @is_sparse(b) {
     sparse.multiply(@field, b, @exponents, a, edit out)
   } else if @is_sparse(a) {
     sparse.multiply(@field, a, @exponents, b, edit out)
+  } else if out.size <= medium.max_terms {
+    medium.multiply(@field, a, b, edit out)
   } else {
     @multiply_by_transforms(a, b, edit out)
   }
@@ -43,7 +44,7 @@ pub fn Multiplier.multiply(edit self, left: [Int], right: [Int], edit out: [Int]
 
 // If it is, this leaves its terms' exponents in `exponents`.
 fn Multiplier.is_sparse(edit self, terms: [Int]) -> Bool {
-  sparse.find_terms(terms, @sparse_terms, edit @exponents)
+  sparse.find_terms(terms, min(@sparse_terms, terms.size / 16), edit @exponents)
 }
 
 // allow(may-not-terminate): it only calls `multiply` for fewer terms.
@@ -109,18 +110,4 @@ simd fn measured(field: Field, padded: [Int]) -> Operand {
   }
 
   Operand { terms, largest, nonzero }
-}
-
-fn sum_directly(field: Field, a: [Int], b: [Int], edit out: [Int]) {
-  // This is more than any term, and taking it away keeps a sum in range with the same residue.
-  excess = i128(field.prime) << 63
-  for exponent in 0..out.size {
-    var sum: i128 = 0
-    for index in 0..=exponent {
-      sum += i128(a[index]) * b[exponent - index]
-      if sum >= excess { sum -= excess }
-    }
-
-    out[exponent] = Int(sum % field.prime)
-  }
 }

@@ -34,7 +34,7 @@ test "the largest coefficients are exact, on either side of each method's sizes"
   prime = each(plain.primes)
   largest = each(prime - 1, prime / 2)
   var multiplier = Multiplier.new(try Field.modulo(prime))
-  for size in [65, 0, 1, 32, 33, 63, 64, 256, 257, 273, 274] {
+  for size in [65, 0, 1, 32, 33, 63, 64, 128, 129, 256, 257, 273, 274] {
     terms = List.filled(size, largest)
     multiplier.expect_plain_product(terms, terms, size)
     if size <= 65 { multiplier.expect_plain_product(terms, terms, 2 * size + 1) }
@@ -48,7 +48,7 @@ test "a prime of every width is exact" {
   var multiplier = Multiplier.new(try Field.modulo(number))
   for largest in [number - 1, number / 2] {
     square = plain.times(largest, largest, number)
-    for size in [32, 63, 127, 511] {
+    for size in [32, 63, 127, 128, 511] {
       terms = List.filled(size, largest)
       var out = List.filled(size, -1)
       multiplier.multiply(terms, terms, edit out)
@@ -61,7 +61,7 @@ test "a short product of any length is the plain one" (seed: u32) {
   var rng = random.new(seed)
   prime = plain.primes[rng.below(plain.primes.size)]
   var multiplier = Multiplier.new(try Field.modulo(prime))
-  for size in 0..=short.max_terms + 1 {
+  for size in 0..=short.max_terms + 9 {
     (a, b) =
       (List.filled_by(size, _ => rng.below(prime)), List.filled_by(size, _ => rng.below(prime)))
     multiplier.expect_plain_product(a, b, size)

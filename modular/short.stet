@@ -2,7 +2,7 @@
 // Each sum is only reduced once.
 
 import ./field { Field }
-import ./rows { lanes, load, store }
+import ./rows { lanes, load_part, store_part }
 
 pub const max_terms = 4 * lanes
 
@@ -10,9 +10,11 @@ pub const max_terms = 4 * lanes
 const narrow_limit = 1 << 30
 
 pub simd fn multiply(field: Field, a: [Int], b: [Int], edit out: [Int]) {
-  require lanes <= out.size <= max_terms, a.size == out.size, b.size == out.size
+  require 0 < out.size <= max_terms, a.size == out.size, b.size == out.size
 
-  if out.size <= 2 * lanes {
+  if out.size <= lanes {
+    multiply_rows<1>(field, a, b, edit out)
+  } else if out.size <= 2 * lanes {
     multiply_rows<2>(field, a, b, edit out)
   } else if out.size <= 3 * lanes {
     multiply_rows<3>(field, a, b, edit out)
@@ -21,9 +23,8 @@ pub simd fn multiply(field: Field, a: [Int], b: [Int], edit out: [Int]) {
   }
 }
 
-// The last row may have lanes past the series' end. What's in them only affects others like them.
 inline fn multiply_rows<count>(field: Field, a: [Int], b: [Int], edit out: [Int]) {
-  require lanes * (count - 1) <= out.size <= lanes * count, out.size >= lanes
+  require lanes * (count - 1) < out.size <= lanes * count
   require a.size == out.size, b.size == out.size
 
   (left, right) = (load_rows<count>(a), load_rows<count>(b))
@@ -33,9 +34,7 @@ inline fn multiply_rows<count>(field: Field, a: [Int], b: [Int], edit out: [Int]
     wide_product(field, left, right)
   }
 
-  for index in 0..count - 1 { store(edit out, lanes * index, product[index]) }
-  last = window(product[count - 2], product[count - 1], out.size - lanes * (count - 1))
-  store(edit out, out.size - lanes, last)
+  for index in 0..count { store_part(edit out, lanes * index, product[index]) }
 }
 
 inline fn narrow_product<count>(
@@ -91,7 +90,7 @@ inline fn convolve<T: Plain, count>(
   for shift in 0..lanes {
     for index in 0..count {
       below = if index > 0 { b[index - 1] } else { [zero; lanes] }
-      shifted = window(below, b[index], lanes - shift)
+      shifted = shift_in(below, b[index], shift)
       for target in 0..count {
         if target < index { continue }
         for k in 0..lanes {
@@ -105,20 +104,20 @@ inline fn convolve<T: Plain, count>(
 }
 
 inline fn load_rows<count>(terms: [Int]) -> [[Int; lanes]; count] {
-  require lanes * (count - 1) <= terms.size <= lanes * count, terms.size >= lanes
+  require lanes * (count - 1) < terms.size <= lanes * count
 
   var loaded = [[0; lanes]; count]
-  for index in 0..count - 1 { loaded[index] = load(terms, lanes * index) }
-  last = load(terms, terms.size - lanes)
-  loaded[count - 1] = window(last, last, lanes * count - terms.size)
+  for index in 0..count { loaded[index] = load_part(terms, lanes * index) }
   loaded
 }
 
-// The row that starts at this lane of `low`, and goes on into `high`.
-inline fn window<T: Plain>(low: [T; lanes], high: [T; lanes], start: Int) -> [T; lanes] {
+// The row `high` shifted up by some lanes, with the last lanes of `low` coming in below.
+inline fn shift_in<T: Plain>(low: [T; lanes], high: [T; lanes], shift: Int) -> [T; lanes] {
+  require 0 <= shift < lanes
+
   var row = [low[0]; lanes]
   for k in 0..lanes {
-    row[k] = if start + k < lanes { low[(start + k) & 7] } else { high[(start + k) & 7] }
+    row[k] = if k < shift { low[lanes + k - shift] } else { high[k - shift] }
   }
 
   row
