@@ -42,3 +42,17 @@ test "a collection works even if all below its starting point is nonsense" {
   expect stack.words[..base].all(word => word == nonsense) and stack.height == base + 3
   expect results[0] == older and stack.words[base] == older.address
 }
+
+test "a stack that outgrows its scratch space frees it, and can still multiply" {
+  var stack = Stack.new(1_000_000_007)
+  ones = stack.series_by(200, _ => 1)
+  first = stack.multiply(ones, ones)
+  expect stack.multiplier.scratch_size() > 0
+
+  for _ in 0..10_000 { _ = stack.number(0) }
+  expect stack.multiplier.scratch_size() == 0
+
+  second = stack.multiply(ones, ones)
+  expect stack.coefficients(first) == List.filled_by(200, at => at + 1)
+  expect stack.coefficients(second) == stack.coefficients(first)
+}

@@ -53,6 +53,8 @@ pub fn Convolver.new(field: Field) -> Convolver {
   Convolver { field, transforms }
 }
 
+pub fn Convolver.scratch_size(self) -> Size { @scratch.size }
+
 // How many helpers settle an integer that's no further from zero than this. Their product is more
 // than twice as large, with a margin for the rounding here and in `Share.add`.
 fn helpers_for(bound: F64) -> Size {

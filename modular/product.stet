@@ -23,6 +23,13 @@ pub fn Multiplier.new(field: Field) -> Multiplier {
   }
 }
 
+// In words of 8 bytes.
+pub fn Multiplier.scratch_size(self) -> Size { @convolver.scratch_size() }
+
+pub fn Multiplier.free_scratch(edit self) {
+  if @scratch_size() > 0 { @convolver = Convolver.new(@field) }
+}
+
 // Sets `out` to the first coefficients of the product.
 pub fn Multiplier.multiply(edit self, left: [Int], right: [Int], edit out: [Int]) {
   require left.size >= out.size, right.size >= out.size
