@@ -22,19 +22,21 @@ const stamp_bit = 1 << 62
 
 // The scan and the slide ask for the memory that's this many words ahead of them.
 const lookahead = 4096
+const target_lookahead = 512
 
 // An object, by where its payload starts.
 data Block { start: Int, shape: Int }
 
 // What the scan has found so far.
 data Scan {
-  end: Int,    // The objects from here up have been scanned.
-  floor: Int,  // No pointer has led below this position.
+  end: Int,      // The objects from here up have been scanned.
+  floor: Int,    // No pointer has led below this position.
+  fetched: Int,  // What the lists from here up point at has been asked for.
 }
 
 // Slides all that the results need to the bottom of the area, in order, and returns its size.
 inline fn compact(edit area: [Int], base: Size, edit results: [Ref]) -> Size {
-  var scan = Scan { end: 0, floor: area.size }
+  var scan = Scan { end: 0, floor: area.size, fetched: area.size }
   for object in results {
     if object.address >= base { scan.mark(edit area, object.address - base) }
     scan.end = max(scan.end, object.address - base + trailer_size)
@@ -71,7 +73,10 @@ inline fn Scan.pass_top_run(edit self, edit area: [Int], base: Size) {
     @end = position - layout.payload_size(shape)
     if layout.is_kind(shape, :list) {
       for slot in @end..position {
-        if area[slot] >= base { @mark(edit area, area[slot] - base) }
+        target = area[slot] - base
+        if target < 0 { continue }
+        if target < @end - lookahead { @fetched = fetch_targets(area, base, @end, @fetched) }
+        @mark(edit area, target)
       }
     }
   }
@@ -91,6 +96,7 @@ inline fn Scan.pass_rest(edit self, edit area: [Int], base: Size) -> (Block, Int
         for slot in start..position {
           target = area[slot] - base
           if target < 0 { continue }
+          if target < start - lookahead { @fetched = fetch_targets(area, base, start, @fetched) }
           area[slot] = replace(edit area[target], slot)
           @floor = min(@floor, target)
         }
@@ -198,7 +204,22 @@ inline fn fetch(area: [Int], position: Int) {
   }
 }
 
-// A few words go singly, because a wide load has to wait for narrower stores that were just made.
+// Where one pointer leads far down, others probably do. This asks for what the next few lists below
+// `end` point at, so that their cache misses overlap. It returns how far it got.
+fn fetch_targets(area: [Int], base: Size, end: Int, fetched: Int) -> Int {
+  var next = min(end, fetched)
+  while next > max(end - target_lookahead, 0) {
+    position = next - trailer_size
+    next = position - layout.payload_size(area[position + 1])
+    if not layout.is_kind(area[position + 1], :list) { continue }
+    for address in area[next..position].first_items(target_lookahead) {
+      if address >= base { area.prefetch(address - base) }
+    }
+  }
+
+  next
+}
+
 inline fn move_down(edit area: [Int], from: Int, to: Int, count: Int) {
   if from == to { return }
   if min(count, from - to) < termwise.shared_size {

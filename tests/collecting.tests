@@ -1,4 +1,5 @@
 import onepass { Ref, Stack }
+import random
 
 test "a result slides down over the debris" {
   var stack = Stack.new(101)
@@ -101,5 +102,26 @@ test "long series slide intact, over a gap that's shorter or longer than they ar
   expect stack.height == 3 * (40_002 + 3)
   for index, list in results {
     expect stack.coefficients(stack.item(list, 0)) == List.filled_by(40_000, at => 3 * at + index)
+  }
+}
+
+test "entries that share much earlier ones' series keep them, wherever the debris starts" {
+  var stack = Stack.new(1_000_000_007), rng = random.new(1)
+  start = stack.mark()
+  debris_until = each(0, 1, 500, 1000)
+  var entries = List<Ref>(), sources = List<Int>()
+  for step in 0..1000 {
+    if step < debris_until { _ = stack.list(entries.last_items(2)) }
+    own = stack.series_by(20, at => step + at)
+    sources.push(rng.below(step + 1))
+    common = if sources[step] == step { own } else { stack.item(entries[sources[step]], 0) }
+    entries.push(stack.list([own, common]))
+  }
+
+  stack.finish_all(start, edit entries)
+  expect stack.height == 1000 * (22 + 4)
+  for step, entry in entries {
+    expect stack.coefficients(stack.item(entry, 0)) == List.filled_by(20, at => step + at)
+    expect stack.item(entry, 1) == stack.item(entries[sources[step]], 0)
   }
 }
