@@ -220,24 +220,7 @@ fn fetch_targets(area: [Int], base: Size, end: Int, fetched: Int) -> Int {
   next
 }
 
+// This stays on one core however much there is, since starting others could allocate.
 inline fn move_down(edit area: [Int], from: Int, to: Int, count: Int) {
-  if from == to { return }
-  if min(count, from - to) < termwise.shared_size {
-    area.copy_items(from, to, count)
-  } else {
-    move_down_on_cores(edit area, from, to, count)
-  }
-}
-
-// No piece is longer than the distance that it moves, so the cores can copy its parts in any order.
-fn move_down_on_cores(edit area: [Int], from: Size, to: Size, count: Size) {
-  for done in 0..count by from - to {
-    size = min(from - to, count - done)
-    area.edit_split(from + done, (edit lower, edit upper) => {
-      source = upper[..size]
-      termwise.share(edit lower[to + done..to + done + size], (start, edit piece) => {
-        piece.copy_from(source[start..start + piece.size])
-      })
-    })
-  }
+  if from > to { area.copy_items(from, to, count) }
 }

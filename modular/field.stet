@@ -46,14 +46,14 @@ pub inline fn Field.centered(self, residue: Int) -> Int {
 // Here and in `subtract`, a difference that goes below zero wraps to a large number, so `min` picks
 // whichever of two candidates is in range, with no branch.
 pub inline fn Field.add(self, a: Int, b: Int) -> Int {
-  tested claim if 0 <= a < @prime and 0 <= b < @prime { result == (a + b) % @prime }
+  claim if 0 <= a < @prime and 0 <= b < @prime { result == (a + b) % @prime }
 
   sum = u64.wrap(a) +% u64.wrap(b)
   Int.wrap(min(sum, sum -% u64(@prime)))
 }
 
 pub inline fn Field.subtract(self, a: Int, b: Int) -> Int {
-  tested claim if 0 <= a < @prime and 0 <= b < @prime { result == (a - b).floor_mod(@prime) }
+  claim if 0 <= a < @prime and 0 <= b < @prime { result == (a - b).floor_mod(@prime) }
 
   difference = u64.wrap(a) -% u64.wrap(b)
   Int.wrap(min(difference, difference +% u64(@prime)))

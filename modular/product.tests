@@ -69,13 +69,13 @@ test "a short product of any length is the plain one" (seed: u32) {
 }
 
 test "a long product with a sparse factor is the plain one" {
-  prime = each(2, 691, 9_223_372_036_854_775_783)
-  var rng = random.new(1), sparse_factor = List.filled(17_000, 0)
+  (prime, size) = each((2, 17_000), (691, 140_000), (9_223_372_036_854_775_783, 17_000))
+  var rng = random.new(1), sparse_factor = List.filled(size, 0)
   sparse_factor[0] = each(0, 1, prime - 1)
-  for exponent in [1, 1023, 1024, 5000, 16_999] { sparse_factor[exponent] = rng.below(prime) }
+  for exponent in [1, 1023, 1024, 5000, size - 1] { sparse_factor[exponent] = rng.below(prime) }
   (sparse_factor[64], sparse_factor[4250]) = (1, prime - 1)
 
-  dense = List.filled_by(17_000, _ => rng.below(prime))
+  dense = List.filled_by(size, _ => rng.below(prime))
   var expected = List.filled(dense.size, 0), out = List.filled(dense.size, -1)
   for exponent, factor in sparse_factor {
     if factor == 0 { continue }

@@ -3,16 +3,12 @@
 import ./field { Field, Scalar }
 import ./rows { lanes, load, store, update, update_by_pairs }
 
-// A shorter run isn't worth sharing among the cores.
-pub const shared_size = 16_384
+// A shorter run isn't worth sharing among the cores, as a collection brings it back to one of them.
+const shared_size = 131_072
 
 // Calls `f(start, piece)` for pieces that make up `out`, on several cores if it's long.
 pub inline fn share(edit out: [Int], f: pure fn(Int, edit [Int])) {
-  if out.size < shared_size {
-    f(0, edit out)
-  } else {
-    out.parallel_chunks(min(out.size.ceil_div(4), 4 * shared_size), f)
-  }
+  if out.size < shared_size { f(0, edit out) } else { out.parallel_chunks(shared_size / 4, f) }
 }
 
 pub simd fn add(field: Field, left: [Int], right: [Int], edit out: [Int]) {

@@ -80,5 +80,5 @@ test "sums, differences and multiples are the plain ones" (seed: u32) {
 
 test "so are those that are long enough to be done in pieces" {
   var rng = random.new(1)
-  expect_plain_answers(each(691, 9_223_372_036_854_775_783), 20_003, edit rng)
+  expect_plain_answers(each(691, 9_223_372_036_854_775_783), 131_075, edit rng)
 }
