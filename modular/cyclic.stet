@@ -16,8 +16,9 @@ import ./rows { lanes, load, load_part, nearest, store, store_part, update }
 import ./transform { Transform, block_count, min_block_size, supports }
 
 // They're just below 2^48, and have the roots for more terms than a machine could hold.
-const helpers: List<Field> =
-  [1018, 1009, 990, 987].map(odd => Field.modulo((odd << 38) + 1) else panic("it's prime"))
+const helpers: List<Field> = [1018, 1009, 990, 987].map(
+  multiple => Field.modulo((multiple << 38) + 1) else panic("it's prime")
+)
 
 pub const min_size = 4 * min_block_size
 

@@ -46,7 +46,7 @@ test "the largest sums that each number of helpers is trusted with are exact, wi
   expect convolver.product(min_size, a, b, largest) == List.filled(min_size, expected)
 }
 
-// Only a factor of millions of terms needs them all, so this overstates how many it has.
+// Only a factor of about a million terms needs them all, so this overstates how many it has.
 test "all four helpers can be joined" (seed: u32) {
   prime = 9_223_372_036_854_775_783
   var rng = random.new(seed), convolver = Convolver.new(try Field.modulo(prime))

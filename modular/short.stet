@@ -44,6 +44,8 @@ inline fn narrow_product<count>(
 ) -> [[Int; lanes]; count] {
   (a, b) =
     (map_rows(left, term => field.centered(term)), map_rows(right, term => field.centered(term)))
+
+  // Neither wrap changes a value. They pick the instructions that multiply 32 bits by 32.
   sums = convolve(a, b, 0, (sum, x, y) => sum +% Int(i32.wrap(x)) * Int(i32.wrap(y)))
   map_rows(sums, sum => field.settle(sum, F64(sum) * field.reciprocal))
 }

@@ -126,6 +126,8 @@ inline fn sweep_strips(
 
 // Replaces a block's coefficients by the form that `multiply` takes for its other factor.
 pub fn Transform.evaluate(self, edit values: [F64], block: Size) {
+  decreases values.size
+
   if values.size <= leaf_size {
     split_leaf(self, edit values, block)
     if values.size.is_power_of_two() {
@@ -145,6 +147,8 @@ pub fn Transform.evaluate(self, edit values: [F64], block: Size) {
 // Multiplies a block's polynomial by one that `evaluate` gave, or by itself if that's empty.
 // Recursing finishes one quarter before it starts the next, so most levels run in a cache.
 pub fn Transform.multiply(self, edit values: [F64], others: [F64], block: Size) {
+  decreases values.size
+
   if values.size <= leaf_size {
     split_leaf(self, edit values, block)
     if values.size.is_power_of_two() {

@@ -3,6 +3,10 @@
 import onepass { Stack }
 import random
 
+const primes = [
+  691, 65_537, 998_244_353, 1_000_000_007, 2_305_843_009_213_693_951, 9_223_372_036_854_775_783,
+]
+
 fn times(a: Int, b: Int, prime: Int) -> Int { Int(i128(a) * b % prime) }
 fn plus(a: Int, b: Int, prime: Int) -> Int { Int((i128(a) + b) % prime) }
 
@@ -17,11 +21,23 @@ fn terms_at(coefficients: [Int], point: Int, prime: Int) -> List<Int> {
   terms
 }
 
+// A transform counts a residue as the integer nearest to zero, so its largest sums come from terms
+// near half of the prime.
+type Terms = uniform | near_prime | near_half
+
+fn any_term(edit rng: random.Rng, prime: Int, terms: Terms) -> Int {
+  match terms {
+    :uniform => rng.below(prime)
+    :near_prime => prime - 1 - rng.below(2)
+    :near_half => prime / 2 - rng.below(2)
+  }
+}
+
 // A truncated product's value at a point takes linear time, and depends on every coefficient.
-fn check_product(prime: Int, precision: Size) {
+fn check_product(prime: Int, precision: Size, left_terms: Terms, right_terms: Terms) {
   var stack = Stack.new(prime), rng = random.new(1)
-  left = stack.series_by(precision, _ => rng.below(prime))
-  right = stack.series_by(precision, _ => prime - 1 - rng.below(2))
+  left = stack.series_by(precision, _ => any_term(edit rng, prime, left_terms))
+  right = stack.series_by(precision, _ => any_term(edit rng, prime, right_terms))
   product = stack.multiply(left, right)
 
   point = 2 + rng.below(prime - 2)
@@ -92,8 +108,12 @@ fn check_chain(length: Size) {
 }
 
 fn main() {
-  for prime in [65_537, 998_244_353, 1_000_000_007, 9_223_372_036_854_775_783] {
-    check_product(prime, 1_000_000)
+  for prime in primes {
+    check_product(prime, 1_000_000, :uniform, :near_prime)
+    for precision in [50_000, 1_000_000] {
+      check_product(prime, precision, :uniform, :uniform)
+      check_product(prime, precision, :near_half, :near_half)
+    }
   }
 
   check_tau(1_000_000)
