@@ -7,7 +7,6 @@ pub module
 
 part memory/compaction, memory/marks, series/linear, series/products
 
-import hint
 import ./memory/layout { is_stamp, trailer_size }
 import ./memory/policy as policies
 import ./modular/field { Field }
@@ -153,7 +152,6 @@ inline fn Stack.make_room(edit self, size: Size) -> Int {
 // A stack that has far outgrown the scratch space for products has probably gone on to other work.
 // Freeing that space only when the stack doubles means that it's seldom made again.
 fn Stack.grow(edit self, size: Size) {
-  hint.no_inline()
   has_doubled = (size + spare_words).bit_width() > @words.size.bit_width()
   if has_doubled and @words.size > 2 * @multiplier.scratch_size() { @multiplier.free_scratch() }
   @words.grow_to(size + spare_words, 0)

@@ -22,6 +22,8 @@ const stamp_bit = 1 << 62
 
 // The scan and the slide ask for the memory that's this many words ahead of them.
 const lookahead = 4096
+
+// And the scan may ask for what the lists in this many words point at.
 const target_lookahead = 512
 
 // An object, by where its payload starts.
@@ -36,6 +38,8 @@ data Scan {
 
 // Slides all that the results need to the bottom of the area, in order, and returns its size.
 inline fn compact(edit area: [Int], base: Size, edit results: [Ref]) -> Size {
+  claim never allocates
+
   var scan = Scan { end: 0, floor: area.size, fetched: area.size }
   for object in results {
     if object.address >= base { scan.mark(edit area, object.address - base) }

@@ -16,6 +16,7 @@ pub const trailer_size = 2
 
 pub fn is_stamp(word: Int) -> Bool { word < 0 }
 
+// The size takes the top 56 bits, so whatever is read back from them is a Size.
 pub fn shape(kind: Kind, payload_size: Size) -> Int { payload_size * 256 + Int(kind) }
 
 pub fn payload_size(shape: Int) -> Size { Int(u64.wrap(shape) >> 8) }
