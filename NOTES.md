@@ -20,4 +20,5 @@
 - Kept objects keep their order, and a Ref stays good if its object didn't have to move.
 - A product's precision isn't raised when a factor starts with zeros. There are no negative exponents, so dividing by a series with no constant term fails, even if the quotient would be a power series.
 - The first power of a series is that same object, and not a copy.
-- Freed words and the scratch space for products are kept for reuse, and go back to the system when the Stack is dropped. `height` doesn't count the scratch space.
+- Freed words are kept for reuse, and go back to the system when the Stack is dropped. So is the scratch space for products, but that's also freed when the stack's room doubles and is more than twice as large as it. `height` doesn't count the scratch space.
+- Arithmetic on long series may use several cores, and its answers don't depend on how many. A collection never does.

@@ -53,13 +53,20 @@ demo/main.stet works out Ramanujan's Δ in two ways: `stet build demo/main.stet 
 
 ## Speed
 
-memory/compaction.stet explains the collector. Long products use vectorized number-theoretic transforms. bench/main.stet gave about these times, on one core of a shared Xeon:
+memory/compaction.stet explains the collector, which runs on the caller's core. modular/product.stet chooses how to multiply: by the schoolbook method up to 128 terms, a term at a time if a factor is sparse, and otherwise by number-theoretic transforms, on up to four cores. Set `STET_CORES=1` to use just one.
+
+bench/session.stet is a reading group's working session, run modulo each of 691, 998,244,353, 1,000,000,007 and 2^61 - 1. It peaks at 521 MB, nearly all of which is its table. It and bench/main.stet gave about these times on a shared AMD EPYC with four cores and AVX-512, where they vary by a fifth from run to run:
 
 | Job | Time |
 |-|-|
-| A product of 1,000,000 terms modulo 998,244,353 | 45 ms |
-| The same modulo 691, 1,000,000,007 and 2^63 - 25 | 80, 120 and 240 ms |
-| Collecting 30,000,000 small objects, of which two thirds live | 450 ms |
+| The whole session | 2.3 s, or 3.1 s on one core |
+| Its Δ to 1,000,000 terms in two ways, and its partition numbers | 240 ms |
+| Its 41 forms of 50,000 terms, and their echelon form | 650 ms |
+| Its product of 1 - q^n to 5,000 terms | 40 ms |
+| Its table of 2,000,000 entries | 1.4 s |
+| One product of 1,000,000 terms modulo 691 or 998,244,353 | 4 ms |
+| The same modulo 1,000,000,007 and 2^63 - 25 | 9 and 16 ms |
+| Collecting 30,000,000 small objects, of which two thirds live | 160 ms |
 
 ## What's proved, and what's tested
 
@@ -71,6 +78,6 @@ Proved, for calls that return:
 Only tested:
 - Nothing below the starting point is read. The scan and the slide are only given the slice above it, and a test fills the rest with nonsense.
 - Kept coefficients are unchanged, shared parts stay shared, all debris is freed, and a stale Ref is never taken for another object. Random nested routines are compared with a plain model.
-- The arithmetic is exact. It's compared with plain sums for primes of every width, and at a million terms with products' values at a point and with Ramanujan's congruences.
+- The arithmetic is exact. Products and multiples use floats, and the bounds that keep those exact are argued in comments and tested at their limits. The answers are compared with plain sums for primes of every width, and at a million terms with products' values at a point and with Ramanujan's congruences.
 
 Checked at run time: that a Ref that's read is good and of the right kind, and that a mark is open.
