@@ -37,6 +37,12 @@ pub type Stack {
   frames: List<Frame> = [],  // There's one for each open mark, oldest first.
   marks_made: Int = 0,
 } where height <= words.size
+  // No call changes the prime or the policy.
+  claim every method { @prime() == (old self).prime() and @policy == old @policy }
+  // A call that's given no mark only adds to the stack, even if it collects its own temporaries.
+  claim every pub method except [mark, collect, collect_if_due, finish, finish_all, discard] {
+    @frames == old @frames and @keeps_words(old self, old @height)
+  }
 
 pub data NotPrime { modulus: Int }
 

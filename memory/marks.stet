@@ -16,6 +16,8 @@ data Frame {
 // area.
 pub inline fn Stack.mark(edit self) -> Mark {
   claim @is_open(result) and @base(result) == @height and @last_kept(result) == 0
+  claim @frames[..result.depth] == old @frames and @frames.size == result.depth + 1
+  claim @height == old @height and @words == old @words
 
   @marks_made += 1
   @frames.push(Frame { serial: @marks_made, base: @height })
@@ -31,7 +33,9 @@ pub fn Stack.is_open(self, start: Mark) -> Bool {
 pub fn Stack.collect(edit self, start: Mark, edit results: [Ref]) {
   require @is_open(start)
   claim @keeps_below(old self, start)
-  claim @is_open(start) and @base(start) == (old self).base(start)
+  claim @is_open(start)
+    and @base(start) == (old self).base(start)
+    and @frames.size == start.depth + 1
   claim @last_kept(start) == @height - @base(start)
   claim never allocates
 
@@ -65,6 +69,7 @@ pub fn Stack.collect_if_due(edit self, start: Mark, edit results: [Ref]) -> Bool
   claim if not result { identical(self, old self) and results == old results }
   claim @keeps_below(old self, start)
   claim @is_open(start) and @base(start) == (old self).base(start)
+  claim never allocates
 
   frame = @frames[start.depth]
   if not @policy.is_due(@height - frame.base, frame.kept) { return false }
@@ -75,7 +80,8 @@ pub fn Stack.collect_if_due(edit self, start: Mark, edit results: [Ref]) -> Bool
 // Ends a routine: collects its area, closes its mark, and returns the new Ref to its result.
 pub fn Stack.finish(edit self, start: Mark, answer: Ref) -> Ref {
   require @is_open(start)
-  claim @keeps_below(old self, start)
+  claim @keeps_below(old self, start) and @frames.size == start.depth
+  claim never allocates
 
   var results = [answer]
   @collect_area(start, edit results)
@@ -86,7 +92,8 @@ pub fn Stack.finish(edit self, start: Mark, answer: Ref) -> Ref {
 // Ends a routine that has several results, and updates them.
 pub fn Stack.finish_all(edit self, start: Mark, edit results: [Ref]) {
   require @is_open(start)
-  claim @keeps_below(old self, start)
+  claim @keeps_below(old self, start) and @frames.size == start.depth
+  claim never allocates
 
   @collect(start, edit results)
   @frames.truncate(start.depth)
@@ -95,7 +102,9 @@ pub fn Stack.finish_all(edit self, start: Mark, edit results: [Ref]) {
 // Ends a routine that keeps nothing, and frees its whole area.
 pub fn Stack.discard(edit self, start: Mark) {
   require @is_open(start)
-  claim @keeps_below(old self, start) and @height == (old self).base(start)
+  claim @keeps_below(old self, start) and @frames.size == start.depth
+  claim @height == (old self).base(start)
+  claim never allocates
 
   @height = @frames[start.depth].base
   @frames.truncate(start.depth)
@@ -108,7 +117,13 @@ pub spec fn Stack.base(self, start: Mark) -> Int { @frames.get(start.depth)?.bas
 pub spec fn Stack.last_kept(self, start: Mark) -> Int { @frames.get(start.depth)?.kept else 0 }
 
 // Every word that was below the starting point is still on the stack, where it was and unchanged.
+// Every earlier mark is still open, and has the same starting point and recorded size.
 pub spec fn Stack.keeps_below(self, before: Stack, start: Mark) -> Bool {
-  base = before.base(start)
-  @height >= base and every address in 0..base { @words.get(address) == before.words.get(address) }
+  @keeps_words(before, before.base(start))
+    and every depth in 0..start.depth { @frames.get(depth) == before.frames.get(depth) }
+}
+
+spec fn Stack.keeps_words(self, before: Stack, count: Int) -> Bool {
+  @height >= count
+    and every address in 0..count { @words.get(address) == before.words.get(address) }
 }

@@ -10,13 +10,15 @@ fn main() {
   var kept = [stack.series([3, 4])]
   stack.collect(outer, edit kept)
 
-  match Env.args()[0].utf8_lossy() {
+  // The compiler would refuse a call whose mark is sure to be closed.
+  mistake = Env.args()[0].utf8_lossy()
+  start = if mistake == "closed-mark" { inner } else { outer }
+  match mistake {
     "read-stale" => _ = stack.coefficients(forgotten)
     "store-stale" => _ = stack.list([forgotten])
     "multiply-stale" => _ = stack.multiply(kept[0], forgotten)
     "keep-stale" => _ = stack.finish(outer, forgotten)
-    "closed-mark" => _ = stack.finish(inner, kept[0])
     "wrong-kind" => _ = stack.item(kept[0], 0)
-    else => _ = stack.finish(outer, stack.multiply(kept[0], kept[0]))
+    else => _ = stack.finish(start, stack.multiply(kept[0], kept[0]))
   }
 }
