@@ -5,9 +5,11 @@
 
 pub module
 
-part memory/compaction, memory/marks, series/linear, series/products
+part memory/collection, memory/compaction, memory/marks, series/linear, series/products
+part proofs/liveness, proofs/marking
 
-import ./memory/layout { is_stamp, trailer_size }
+import ./memory/heap { Heap }
+import ./memory/layout { is_stamp, least_stamp, trailer_size }
 import ./memory/policy as policies
 import ./modular/field { Field }
 import ./modular/product { Multiplier }

@@ -12,6 +12,9 @@
 //   chain leads to all that must be told the target's new address.
 //
 // A link is the position of a list's slot, or the area's size plus the index of a result.
+//
+// collection.stet says what the outcome has to be. Only proofs can read `plan`, which holds the
+// inputs as they were, and proofs/ describes each stage in its terms.
 
 part of onepass
 
@@ -26,6 +29,8 @@ const lookahead = 4096
 // And the scan may ask for what the lists in this many words point at.
 const target_lookahead = 512
 
+type Plan = ProofOnly<Collection>
+
 // An object, by where its payload starts.
 data Block { start: Int, shape: Int }
 
@@ -37,18 +42,14 @@ data Scan {
 }
 
 // Slides all that the results need to the bottom of the area, in order, and returns its size.
-inline fn compact(edit area: [Int], base: Size, edit results: [Ref]) -> Size {
+inline fn compact(edit area: [Int], base: Size, edit results: [Ref], plan: Plan) -> Size {
+  proved require plan.starts_with(area, base, results)
   claim never allocates
 
-  var scan = Scan { end: 0, floor: area.size, fetched: area.size }
-  for object in results {
-    if object.address >= base { scan.mark(edit area, object.address - base) }
-    scan.end = max(scan.end, object.address - base + trailer_size)
-  }
-
+  var scan = mark_results(edit area, base, results, plan)
   if scan.floor == area.size { return 0 }
   top = scan.end
-  scan.pass_top_run(edit area, base)
+  scan.pass_top_run(edit area, base, plan)
   if scan.end == 0 { return top }
 
   run_start = scan.end
@@ -60,29 +61,107 @@ inline fn compact(edit area: [Int], base: Size, edit results: [Ref]) -> Size {
   kept + top - run_start
 }
 
+// Starts a scan at the end of the newest result.
+inline fn mark_results(edit area: [Int], base: Size, results: [Ref], plan: Plan) -> Scan {
+  proved require plan.starts_with(area, base, results)
+  claim plan.is_marking(area, result.floor, base + result.end, base + result.end)
+  claim plan.is_top_run(base + result.end, base + result.end)
+
+  spec height = base + area.size
+  var scan = Scan { end: 0, floor: area.size, fetched: area.size }
+  proof if plan.is_valid() {
+    plan.describe()
+    plan.describe_results()
+    plan.only_marks_objects(plan.places())
+  }
+
+  for index, object in reverse results {
+    invariant plan.is_marking(area, scan.floor, height + index, height)
+    invariant every passed in results[index..] { passed.address < base + scan.end }
+    invariant 0 <= scan.end
+    invariant if plan.is_valid() {
+      scan.end <= area.size and plan.heap.is_boundary(base + scan.end)
+    }
+
+    if object.address < base {
+      proof if plan.is_valid() { plan.marks_none(height + index, height + index + 1) }
+      continue
+    }
+
+    proof if plan.is_valid() { plan.marks_one(height + index) }
+    scan.mark(edit area, object.address - base)
+    scan.end = max(scan.end, object.address - base + trailer_size)
+  }
+
+  proof if plan.is_valid() { plan.starts_at_top(area, scan.floor, base + scan.end) }
+  scan
+}
+
 inline fn Scan.mark(edit self, edit area: [Int], target: Int) {
-  area[target] &= ~sign_bit
+  area[target] = marked(area[target])
   @floor = min(@floor, target)
+}
+
+inline fn marked(word: Int) -> Int {
+  claim result == if word < 0 { word - sign_bit } else { word }
+
+  word & ~sign_bit
+}
+
+inline fn unmarked(word: Int) -> Int {
+  claim result == if word < 0 { word } else { word + sign_bit }
+
+  word | sign_bit
 }
 
 // Only newer objects can point at one, so whether it's live is settled by the time that the scan
 // gets to it.
-inline fn Scan.pass_top_run(edit self, edit area: [Int], base: Size) {
+inline fn Scan.pass_top_run(edit self, edit area: [Int], base: Size, plan: Plan) {
+  spec top = base + old @end
+  proved require base == plan.base
+  proved require plan.is_marking(area, @floor, top, top) and plan.is_top_run(top, top)
+  claim plan.is_marking(area, @floor, base + @end, base + @end)
+    and plan.is_top_run(base + @end, top)
+  claim if plan.is_valid() and @end > 0 { not plan.is_kept(base + @end - 1) }
+
   while @end > 0 {
+    invariant plan.is_marking(area, @floor, base + @end, base + @end)
+    invariant plan.is_top_run(base + @end, top)
+
     position = @end - trailer_size
+    spec address = base + position
+    proof if plan.is_valid() {
+      plan.describe()
+      plan.describe_object(address)
+      plan.only_marks_objects(address + 2)
+    }
+
     if is_stamp(area[position]) { break }
     fetch(area, position - lookahead)
-    area[position] |= sign_bit
+    area[position] = unmarked(area[position])
     shape = area[position + 1]
     @end = position - layout.payload_size(shape)
     if layout.is_kind(shape, :list) {
-      for slot in @end..position {
+      proof if plan.is_valid() { plan.marks_none(address, address + 2) }
+      for slot in reverse @end..position {
+        invariant plan.is_marking(area, @floor, base + slot, address)
+
+        proof if plan.is_valid() { plan.only_marks_objects(base + slot + 1) }
         target = area[slot] - base
-        if target < 0 { continue }
+        if target < 0 {
+          proof if plan.is_valid() { plan.marks_none(base + slot, base + slot + 1) }
+          continue
+        }
+
         if target < @end - lookahead { @fetched = fetch_targets(area, base, @end, @fetched) }
+        proof if plan.is_valid() { plan.marks_one(base + slot) }
         @mark(edit area, target)
       }
+    } else {
+      proof if plan.is_valid() { plan.marks_none(base + @end, address + 2) }
     }
+
+    proof if plan.is_valid() { plan.only_marks_objects(base + @end) }
   }
 }
 
@@ -198,7 +277,7 @@ inline fn unthread(edit area: [Int], edit results: [Ref], first: Int, new_addres
     }
   }
 
-  link | sign_bit
+  unmarked(link)
 }
 
 // Asks for four lines of the cache, which is enough to cover a run of small objects.

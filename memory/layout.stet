@@ -14,12 +14,23 @@ pub type Kind = number | list | series
 // The words that follow a payload.
 pub const trailer_size = 2
 
+// Stamps count down from -1 to this, so that the collector can tell them from its links.
+pub const least_stamp = -(1 << 62)
+
 pub fn is_stamp(word: Int) -> Bool { word < 0 }
 
 // The size takes the top 56 bits, so whatever is read back from them is a Size.
-pub fn shape(kind: Kind, payload_size: Size) -> Int { payload_size * 256 + Int(kind) }
+pub fn shape(kind: Kind, payload_size: Size) -> Int {
+  claim result >= 0 and size_in(result) == payload_size and kind_in(result) == Int(kind)
 
-pub fn payload_size(shape: Int) -> Size { Int(u64.wrap(shape) >> 8) }
+  payload_size * 256 + Int(kind)
+}
+
+pub fn payload_size(shape: Int) -> Size {
+  claim if shape >= 0 { result == size_in(shape) }
+
+  Int(u64.wrap(shape) >> 8)
+}
 
 pub fn kind(shape: Int) -> Kind {
   match shape & 3 {
@@ -29,4 +40,22 @@ pub fn kind(shape: Int) -> Kind {
   }
 }
 
-pub fn is_kind(shape: Int, wanted: Kind) -> Bool { (shape & 3) == Int(wanted) }
+pub fn is_kind(shape: Int, wanted: Kind) -> Bool {
+  claim if shape >= 0 { result == (kind_in(shape) == Int(wanted)) }
+
+  (shape & 3) == Int(wanted)
+}
+
+pub spec fn size_in(shape: Int) -> Int {
+  opaque
+
+  claim result >= 0
+
+  max(shape, 0) / 256
+}
+
+pub spec fn kind_in(shape: Int) -> Int {
+  opaque
+
+  shape % 4
+}

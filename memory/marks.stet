@@ -50,7 +50,8 @@ inline fn Stack.collect_area(edit self, start: Mark, edit results: [Ref]) {
     if object.address >= base { check(@words[..@height], object) }
   }
 
-  kept = compact(edit @words[base..@height], base, edit results)
+  plan: Plan = proof_only(Collection { heap: Heap { words: @words[..@height] }, base, results })
+  kept = compact(edit @words[base..@height], base, edit results, plan)
   @height = base + kept
   @frames[start.depth].kept = kept
   @frames.truncate(start.depth + 1)  // A later starting point could now be inside an object.
