@@ -47,13 +47,17 @@ inline fn compact(edit area: [Int], base: Size, edit results: [Ref], plan: Plan)
   claim never allocates
 
   var scan = mark_results(edit area, base, results, plan)
-  if scan.floor == area.size { return 0 }
   top = scan.end
   scan.pass_top_run(edit area, base, plan)
   if scan.end == 0 { return top }
 
   run_start = scan.end
-  (lowest, kept) = scan.pass_rest(edit area, base)
+  proof if plan.is_valid() {
+    plan.finds_gap(base + run_start, base + top)
+    plan.starts_threading(area, scan.floor)
+  }
+
+  (lowest, kept) = scan.pass_rest(edit area, base, plan)
 
   mend_top_run(edit area, base, edit results, run_start, top, run_start - kept)
   slide(edit area, base, edit results, lowest, run_start)
@@ -66,6 +70,7 @@ inline fn mark_results(edit area: [Int], base: Size, results: [Ref], plan: Plan)
   proved require plan.starts_with(area, base, results)
   claim plan.is_marking(area, result.floor, base + result.end, base + result.end)
   claim plan.is_top_run(base + result.end, base + result.end)
+  claim if plan.is_valid() and result.end > 0 { plan.is_kept(base + result.end - 1) }
 
   spec height = base + area.size
   var scan = Scan { end: 0, floor: area.size, fetched: area.size }
@@ -79,6 +84,7 @@ inline fn mark_results(edit area: [Int], base: Size, results: [Ref], plan: Plan)
     invariant plan.is_marking(area, scan.floor, height + index, height)
     invariant every passed in results[index..] { passed.address < base + scan.end }
     invariant 0 <= scan.end
+    invariant if plan.is_valid() and scan.end > 0 { plan.is_kept(base + scan.end - 1) }
     invariant if plan.is_valid() {
       scan.end <= area.size and plan.heap.is_boundary(base + scan.end)
     }
@@ -88,7 +94,12 @@ inline fn mark_results(edit area: [Int], base: Size, results: [Ref], plan: Plan)
       continue
     }
 
-    proof if plan.is_valid() { plan.marks_one(height + index) }
+    proof if plan.is_valid() {
+      plan.marks_one(height + index)
+      plan.describe_pointer(height + index)
+      plan.describe_object(object.address)
+    }
+
     scan.mark(edit area, object.address - base)
     scan.end = max(scan.end, object.address - base + trailer_size)
   }
@@ -167,32 +178,76 @@ inline fn Scan.pass_top_run(edit self, edit area: [Int], base: Size, plan: Plan)
 
 // Scans on from the first debris, threading each live list. Returns the lowest live object, and how
 // many words are live below the top run.
-inline fn Scan.pass_rest(edit self, edit area: [Int], base: Size) -> (Block, Int) {
+inline fn Scan.pass_rest(edit self, edit area: [Int], base: Size, plan: Plan) -> (Block, Int) {
+  proved require base == plan.base and plan.is_threading(area, plan.run_start(), plan.run_start())
+  proved require if plan.is_valid() {
+    plan.has_gap()
+      and base + @end == plan.run_start()
+      and @floor >= 0
+      and plan.leads_above(base + @floor, base + @end)
+  }
+
+  claim plan.is_threading(area, 0, plan.next_kept(base))
+  claim if plan.is_valid() {
+    plan.is_next_block(result.0, base) and base + result.1 == plan.moved(plan.run_start())
+  }
+
   var lowest = Block { start: @end, shape: 0 }, kept = 0  // Reaching the top run ends the slide.
   while @end > @floor {
+    invariant plan.is_threading(area, base + @end, plan.next_kept(base + @end))
+    invariant if plan.is_valid() {
+      @floor >= 0
+        and base <= base + @end <= plan.run_start()
+        and plan.heap.is_boundary(base + @end)
+        and plan.leads_above(base + @floor, base + @end)
+        and plan.is_next_block(lowest, base + @end)
+        and kept == plan.moved(plan.run_start()) - plan.moved(base + @end)
+    }
+
     position = @end - trailer_size
+    spec address = base + position
+    spec trail_start = plan.next_kept(address + 2)
+    proof if plan.is_valid() {
+      plan.describe_object(address)
+      plan.scans_object(address)
+    }
+
     shape = area[position + 1]
     start = position - layout.payload_size(shape)
     fetch(area, position - lookahead)
     if not is_stamp(area[position]) {
       if layout.is_kind(shape, :list) {
-        for slot in start..position {
+        proof if plan.is_valid() { plan.threads_none(address, address + 2, trail_start) }
+        for slot in reverse start..position {
+          invariant plan.is_threading(area, base + slot, trail_start)
+          invariant if plan.is_valid() {
+            @floor >= 0 and plan.leads_above(base + @floor, base + slot)
+          }
+
+          proof if plan.is_valid() { plan.takes_turn(base + slot, trail_start) }
           target = area[slot] - base
           if target < 0 { continue }
           if target < start - lookahead { @fetched = fetch_targets(area, base, start, @fetched) }
           area[slot] = replace(edit area[target], slot)
           @floor = min(@floor, target)
         }
+      } else {
+        proof if plan.is_valid() { plan.threads_none(base + start, address + 2, trail_start) }
       }
 
+      prove plan.is_threading(area, base + start, trail_start)
+      proof if plan.is_valid() { plan.leaves_trail(address) }
       leave_trail(edit area, @end, lowest)
       lowest = Block { start, shape }
       kept += @end - start
+    } else {
+      proof if plan.is_valid() { plan.threads_none(base + start, address + 2, trail_start) }
     }
 
     @end = start
   }
 
+  proof if plan.is_valid() { plan.stops_at_floor(base + @end) }
   (lowest, kept)
 }
 

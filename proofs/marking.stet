@@ -15,6 +15,7 @@ spec fn Collection.is_marking(self, area: [Int], floor: Int, from: Int, end: Int
   not @is_valid()
     or (area.size == @heap.size() - @base
       and (every at, word in area { word == @marked(@base + at, from, end) })
+      and floor >= 0
       and @leads_above(@base + floor, from))
 }
 
