@@ -59,7 +59,7 @@ inline fn compact(edit area: [Int], base: Size, edit results: [Ref], plan: Plan)
 
   (lowest, kept) = scan.pass_rest(edit area, base, plan)
 
-  mend_top_run(edit area, base, edit results, run_start, top, run_start - kept)
+  mend_top_run(edit area, base, edit results, run_start, top, run_start - kept, plan)
   slide(edit area, base, edit results, lowest, run_start)
   move_down(edit area, run_start, kept, top - run_start)
   kept + top - run_start
@@ -273,8 +273,31 @@ inline fn mend_top_run(
   run_start: Int,
   top: Int,
   drop: Int,
+  plan: Plan,
 ) {
-  for index in 0..results.size {
+  spec lowest = plan.next_kept(base)
+  proved require base == plan.base and results == plan.results
+  proved require plan.is_threading(area, 0, lowest)
+  proved require if plan.is_valid() {
+    plan.has_gap()
+      and base + run_start == plan.run_start()
+      and base + top == plan.top()
+      and base + run_start - drop == plan.moved(plan.run_start())
+  }
+
+  claim plan.is_threading(area, plan.last_turn(), lowest)
+  claim plan.is_threading_results(results, plan.last_turn(), lowest)
+
+  proof if plan.is_valid() {
+    plan.describe()
+    plan.starts_results(lowest)
+  }
+
+  for index in reverse 0..results.size {
+    invariant plan.is_threading(area, index - plan.results.size, lowest)
+    invariant plan.is_threading_results(results, index - plan.results.size, lowest)
+
+    proof if plan.is_valid() { plan.takes_turn(plan.heap.size() + index, lowest) }
     address = results[index].address
     if address < base { continue }
     results[index].address = if address - base >= run_start {
@@ -284,13 +307,41 @@ inline fn mend_top_run(
     }
   }
 
+  proof if plan.is_valid() { plan.skips_to_top(lowest) }
+  spec first_turn = base - plan.places()
   var end = top
   while end > run_start {
+    invariant plan.is_threading(area, first_turn + end, lowest)
+    invariant plan.is_threading_results(results, first_turn + end, lowest)
+    invariant if plan.is_valid() {
+      run_start <= end <= top and plan.heap.is_boundary(base + end)
+    }
+
     position = end - trailer_size
+    proof if plan.is_valid() {
+      plan.describe_object(base + position)
+      plan.mends_object(base + position, lowest)
+    }
+
     shape = area[position + 1]
     end = position - layout.payload_size(shape)
-    if not layout.is_kind(shape, :list) { continue }
-    for slot in end..position {
+    if not layout.is_kind(shape, :list) {
+      proof if plan.is_valid() {
+        plan.threads_none(first_turn + end, first_turn + position + 2, lowest)
+      }
+
+      continue
+    }
+
+    proof if plan.is_valid() {
+      plan.threads_none(first_turn + position, first_turn + position + 2, lowest)
+    }
+
+    for slot in reverse end..position {
+      invariant plan.is_threading(area, first_turn + slot, lowest)
+      invariant plan.is_threading_results(results, first_turn + slot, lowest)
+
+      proof if plan.is_valid() { plan.takes_turn(base + slot, lowest) }
       address = area[slot]
       if address < base { continue }
       area[slot] = if address - base >= run_start {

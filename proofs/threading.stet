@@ -311,3 +311,66 @@ proof fn Collection.leaves_trail(self, address: Int) {
   @finds_next_block(address + 2)
   @heap.describe(next - 2)
 }
+
+spec fn Collection.is_threading_results(self, results: [Ref], now: Int, lowest: Int) -> Bool {
+  not @is_valid()
+    or (@has_stamps(results) and every index, object in results {
+      object.address == @threaded(@heap.size() + index, now, lowest)
+    })
+}
+
+spec fn Collection.has_stamps(self, results: [Ref]) -> Bool {
+  results.size == @results.size
+    and every index, object in results { object.stamp == @results[index].stamp }
+}
+
+proof fn Collection.starts_results(self, lowest: Int) {
+  require @has_gap()
+  claim @is_threading_results(@results, 0, lowest)
+  claim every place in @heap.size()..@places() {
+    not @heap.is_object(place - 1) and @is_pointer(place) == (@held_at(place) >= @base)
+  } by {
+    unfold @is_pointer(place)
+  }
+
+  claim every at in @run_start()..@top() + 1 {
+    @moved(at) == @moved(@run_start()) + at - @run_start()
+  }
+
+  @describe()
+  @heap.describe(@heap.size() - 2)
+  @moves_together(@run_start(), @top())
+  prove every index in 0..@results.size {
+    @threaded(@heap.size() + index, 0, lowest) == @results[index].address
+  } by {
+    unfold @threaded(@heap.size() + index, 0, lowest)
+  }
+}
+
+proof fn Collection.skips_to_top(self, lowest: Int) {
+  require @has_gap()
+  claim every place in @base..@places() {
+    @threaded(place, @top() - @places(), lowest)
+      == @threaded(place, @heap.size() - @places(), lowest)
+  }
+
+  @describe()
+  prove every place in @top()..@heap.size() { not @is_pointer(place) } by {
+    unfold @is_pointer(place)
+  }
+
+  @threads_none(@top() - @places(), @heap.size() - @places(), lowest)
+}
+
+// What the second pass over the top run sees when it comes to an object.
+proof fn Collection.mends_object(self, address: Int, lowest: Int) {
+  require @has_gap(), @heap.is_object(address), @run_start() < address + 2 <= @top()
+  claim @heap.start(address) >= @run_start() and @is_live(address)
+  claim @threaded(address + 1, address + 2 - @places(), lowest) == @heap.word(address + 1)
+
+  @describe()
+  @describe_object(address)
+  @heap.on_one_side(address, @run_start())
+  prove @is_kept(address)
+  unfold @threaded(address + 1, address + 2 - @places(), lowest)
+}
