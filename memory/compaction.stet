@@ -44,12 +44,16 @@ data Scan {
 // Slides all that the results need to the bottom of the area, in order, and returns its size.
 inline fn compact(edit area: [Int], base: Size, edit results: [Ref], plan: Plan) -> Size {
   proved require plan.starts_with(area, base, results)
+  claim if plan.is_valid() { result <= area.size and plan.gives(area[..result], results) }
   claim never allocates
 
   var scan = mark_results(edit area, base, results, plan)
   top = scan.end
   scan.pass_top_run(edit area, base, plan)
-  if scan.end == 0 { return top }
+  if scan.end == 0 {
+    proof if plan.is_valid() { plan.needs_no_slide(area, scan.floor, base + top) }
+    return top
+  }
 
   run_start = scan.end
   proof if plan.is_valid() {
@@ -60,8 +64,13 @@ inline fn compact(edit area: [Int], base: Size, edit results: [Ref], plan: Plan)
   (lowest, kept) = scan.pass_rest(edit area, base, plan)
 
   mend_top_run(edit area, base, edit results, run_start, top, run_start - kept, plan)
-  slide(edit area, base, edit results, lowest, run_start)
+  slide(edit area, base, edit results, lowest, run_start, plan)
+  spec slid = area
   move_down(edit area, run_start, kept, top - run_start)
+  proof if plan.is_valid() {
+    plan.moves_top_run(slid, area[..kept + top - run_start], results)
+  }
+
   kept + top - run_start
 }
 
@@ -354,18 +363,51 @@ inline fn mend_top_run(
 }
 
 // Follows the trail up to the top run, moving each live object and mending the pointers to it.
-inline fn slide(edit area: [Int], base: Size, edit results: [Ref], lowest: Block, limit: Int) {
+inline fn slide(
+  edit area: [Int],
+  base: Size,
+  edit results: [Ref],
+  lowest: Block,
+  limit: Int,
+  plan: Plan,
+) {
+  proved require base == plan.base
+  proved require plan.is_threading(area, plan.last_turn(), plan.next_kept(base))
+  proved require plan.is_threading_results(results, plan.last_turn(), plan.next_kept(base))
+  proved require if plan.is_valid() {
+    plan.has_gap() and base + limit == plan.run_start() and plan.is_next_block(lowest, base)
+  }
+
+  claim plan.has_slid(area, results, plan.run_start())
+
+  proof if plan.is_valid() { plan.starts_sliding() }
   var kept = 0, block = lowest
   while block.start < limit {
+    invariant plan.has_slid(area, results, base + block.start)
+    invariant if plan.is_valid() {
+      0 <= block.start <= limit
+        and plan.heap.is_boundary(base + block.start)
+        and plan.is_next_block(block, base + block.start)
+        and base + kept == plan.moved(base + block.start)
+    }
+
+    proof if plan.is_valid() { plan.slides_object(base + block.start) }
     size = layout.payload_size(block.shape)
     position = block.start + size
     fetch(area, position + lookahead)
     next = follow_trail(area, position + trailer_size)
-    stamp = unthread(edit area, edit results, area[position], base + kept + size)
+    proof if plan.is_valid() {
+      plan.describe_object(base + position)
+      plan.moves_together(base + block.start, base + position)
+    }
 
+    stamp = unthread(edit area, edit results, position, base + kept + size, plan)
+
+    spec before = area
     move_down(edit area, block.start, kept, size)
     area[kept + size] = stamp
     area[kept + size + 1] = block.shape
+    proof if plan.is_valid() { plan.moves_object(before, area, results, base + position) }
     kept += size + trailer_size
     block = next
   }
@@ -373,9 +415,48 @@ inline fn slide(edit area: [Int], base: Size, edit results: [Ref], lowest: Block
 
 // Gives an object's new address to each pointer in its chain, and returns its stamp. Those pointers
 // are in newer objects, which haven't moved yet.
-inline fn unthread(edit area: [Int], edit results: [Ref], first: Int, new_address: Int) -> Int {
-  var link = first
-  while (link & stamp_bit) == 0 {
+inline fn unthread(
+  edit area: [Int],
+  edit results: [Ref],
+  position: Int,
+  new_address: Int,
+  plan: Plan,
+) -> Int {
+  spec address = plan.base + position
+  spec start = plan.heap.start(address)
+  proved require plan.is_sliding(area, results, start, address, plan.last_turn())
+  proved require if plan.is_valid() {
+    plan.has_gap()
+      and plan.heap.is_object(address)
+      and 0 <= position
+      and address + 2 <= plan.run_start()
+      and plan.base <= 1 << 56
+      and area[position] == plan.chain(address, plan.last_turn())
+      and new_address == plan.moved(address)
+  }
+
+  claim plan.is_sliding(area, results, start, plan.next_kept(address + 2), plan.last_turn())
+  claim if plan.is_valid() { result == plan.heap.word(address) }
+
+  proof if plan.is_valid() {
+    plan.describe_object(address)
+    plan.keeps_order(start)
+  }
+
+  var link = area[position]
+  spec var cursor = plan.last_turn()
+  while is_link(link) {
+    invariant plan.is_sliding(area, results, start, address, cursor)
+    invariant if plan.is_valid() {
+      plan.last_turn() <= cursor <= plan.run_start() and link == plan.chain(address, cursor)
+    }
+
+    proof if plan.is_valid() {
+      plan.follows_chain(address, cursor)
+      plan.tells_pointer(address, cursor)
+    }
+
+    spec cursor = plan.turn(plan.base + link) + 1
     link = if link < area.size {
       replace(edit area[link], new_address)
     } else {
@@ -383,7 +464,14 @@ inline fn unthread(edit area: [Int], edit results: [Ref], first: Int, new_addres
     }
   }
 
+  proof if plan.is_valid() { plan.ends_chain(address, cursor) }
   unmarked(link)
+}
+
+inline fn is_link(word: Int) -> Bool {
+  claim if word >= least_stamp { result == (0 <= word < stamp_bit) }
+
+  (word & stamp_bit) == 0
 }
 
 // Asks for four lines of the cache, which is enough to cover a run of small objects.
@@ -411,5 +499,11 @@ fn fetch_targets(area: [Int], base: Size, end: Int, fetched: Int) -> Int {
 
 // This stays on one core however much there is, since starting others could allocate.
 inline fn move_down(edit area: [Int], from: Int, to: Int, count: Int) {
+  claim if 0 <= to <= from and from + count <= area.size {
+    every at, word in area {
+      word == (old area)[if to <= at < to + count { at - to + from } else { at }]
+    }
+  }
+
   if from > to { area.copy_items(from, to, count) }
 }
