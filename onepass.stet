@@ -6,7 +6,7 @@
 pub module
 
 part memory/collection, memory/compaction, memory/marks, series/linear, series/products
-part proofs/liveness, proofs/marking, proofs/sliding, proofs/threading
+part proofs/liveness, proofs/marking, proofs/outcome, proofs/sliding, proofs/threading
 
 import ./memory/heap { Heap }
 import ./memory/layout { is_stamp, least_stamp, trailer_size }

@@ -74,3 +74,20 @@ spec fn Collection.has_moved(self, area: [Int], end: Int) -> Bool {
     if @is_kept(at) { area.get(@moved(at) - @base) == @mended(at) }
   }
 }
+
+// A second account of freeing, which only looks at what's left. Since pointers only lead downward,
+// following these upward always ends at a result.
+spec fn has_no_debris(heap: Heap, base: Int, results: [Ref]) -> Bool {
+  opaque
+
+  every address in base..heap.size() {
+    if heap.is_object(address) { is_pointed_at(heap, address, results) }
+  }
+}
+
+spec fn is_pointed_at(heap: Heap, address: Int, results: [Ref]) -> Bool {
+  opaque
+
+  (any object in results { object.address == address })
+    or any slot in 0..heap.size() { heap.is_slot(slot) and heap.word(slot) == address }
+}

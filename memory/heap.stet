@@ -60,6 +60,22 @@ pub spec fn Heap.owner(self, at: Int) -> Int {
 // Whether a word is one of a list's items.
 pub spec fn Heap.is_slot(self, at: Int) -> Bool { at < @owner(at) and @is_list(@owner(at)) }
 
+// What a word of an object's payload stands for, wherever objects are. A list's item is its stamp.
+pub spec fn Heap.value(self, address: Int, at: Int) -> Int {
+  if @is_list(address) { @word(@word(at)) } else { @word(at) }
+}
+
+// Whether an object has the same stamp, shape and values as one in another heap.
+pub spec fn Heap.is_copy(self, address: Int, other: Heap, original: Int) -> Bool {
+  opaque
+
+  @word(address) == other.word(original)
+    and @word(address + 1) == other.word(original + 1)
+    and every at in @start(address)..address {
+      @value(address, at) == other.value(original, at - address + original)
+    }
+}
+
 // All that the proofs need to know of one object.
 pub proof fn Heap.describe(self, address: Int) {
   require @is_well_formed(), @is_object(address)

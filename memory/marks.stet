@@ -44,15 +44,23 @@ pub fn Stack.collect(edit self, start: Mark, edit results: [Ref]) {
 
 // `finish` gets its own copy of this, which is quicker for knowing that there's one result.
 inline fn Stack.collect_area(edit self, start: Mark, edit results: [Ref]) {
+  spec before = (old self).collection(start, old results)
+  claim if before.is_valid() {
+    before.leaves(@heap())
+      and @heap().is_well_formed()
+      and has_no_debris(@heap(), before.base, results)
+  }
+
   base = @frames[start.depth].base
   for object in results {
     // An older result isn't checked, since that would read below the starting point.
     if object.address >= base { check(@words[..@height], object) }
   }
 
-  plan: Plan = proof_only(Collection { heap: Heap { words: @words[..@height] }, base, results })
+  plan: Plan = proof_only(@collection(start, results))
   kept = compact(edit @words[base..@height], base, edit results, plan)
   @height = base + kept
+  proof if plan.is_valid() { plan.concludes(@heap(), @words[base..@height], results) }
   @frames[start.depth].kept = kept
   @frames.truncate(start.depth + 1)  // A later starting point could now be inside an object.
 }
@@ -127,4 +135,10 @@ pub spec fn Stack.keeps_below(self, before: Stack, start: Mark) -> Bool {
 spec fn Stack.keeps_words(self, before: Stack, count: Int) -> Bool {
   @height >= count
     and every address in 0..count { @words.get(address) == before.words.get(address) }
+}
+
+spec fn Stack.heap(self) -> Heap { Heap { words: @words[..@height] } }
+
+spec fn Stack.collection(self, start: Mark, results: [Ref]) -> Collection {
+  Collection { heap: @heap(), base: @base(start), results }
 }
