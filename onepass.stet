@@ -6,10 +6,16 @@
 pub module
 
 part memory/collection, memory/compaction, memory/marks, series/linear, series/products
-part proofs/liveness, proofs/marking, proofs/outcome, proofs/sliding, proofs/threading
+part proofs/history
+part proofs/liveness
+part proofs/marking
+part proofs/outcome
+part proofs/sliding
+part proofs/threading
 
 import ./memory/heap { Heap }
-import ./memory/layout { is_stamp, least_stamp, trailer_size }
+import ./memory/history { History }
+import ./memory/layout { is_stamp, kind_in, least_stamp, trailer_size }
 import ./memory/policy as policies
 import ./modular/field { Field }
 import ./modular/product { Multiplier }
@@ -21,10 +27,13 @@ const spare_words = 1024
 pub type Kind = layout.Kind
 pub type Policy = policies.Policy
 pub type Factor = policies.Factor
+pub type Original = history.Original  // Only claims use this.
 
 // Refers to an object. Two Refs are equal if they're to the same object. Nothing ties a Ref to its
 // stack, so use it only with the one that it came from.
-pub type Ref { address: Int, stamp: Int }
+pub type Ref { address: Int, stamp: Stamp }
+
+type Stamp = Int where least_stamp <= it < 0
 
 pub Ref is Equal
 
@@ -38,7 +47,20 @@ pub type Stack {
   last_stamp: Int = 0,       // It counts down, since stamps are negative.
   frames: List<Frame> = [],  // There's one for each open mark, oldest first.
   marks_made: Int = 0,
+  history: ProofOnly<History> = proof_only(History {}),
 } where height <= words.size
+  // Every object is as it was made, whatever has been collected since, and is there at most once.
+  claim if @is_sound() { @history.describes(@heap()) }
+  claim @history.originals.size == -@last_stamp
+  // The open marks are in order, and each is between two objects.
+  claim every depth, frame in @frames {
+    frame.base <= @height and every earlier in 0..depth { @frames[earlier].base <= frame.base }
+  }
+  claim if @is_sound() {
+    every frame in @frames { @heap().is_boundary(frame.base) }
+  }
+  // What an object was made with is never rewritten.
+  claim every method { (old @history).originals.is_prefix_of(@history.originals) }
   // No call changes the prime or the policy.
   claim every method { @prime() == (old self).prime() and @policy == old @policy }
   // A call that's given no mark only adds to the stack, even if it collects its own temporaries.
@@ -54,7 +76,10 @@ pub NotPrime is Shown {
 
 // Makes an empty stack, whose numbers and coefficients are taken modulo the prime.
 pub fn Stack.new(prime: Int, policy: Policy = Policy {}) -> Stack fails NotPrime {
+  claim if succeeds { result.is_sound() and result.height == 0 }
+
   field = Field.modulo(prime) else fail NotPrime { modulus: prime }
+  proof starts_empty()
   Stack { field, multiplier: Multiplier.new(field), policy }
 }
 
@@ -62,24 +87,46 @@ pub fn Stack.prime(self) -> Int { @field.prime }
 
 // Makes a number, which is the value modulo the prime.
 pub inline fn Stack.number(edit self, value: Int) -> Ref {
+  claim @has_added(old self, result) and @is_sound() == (old self).is_sound()
+  claim @original(result) == Original { kind: :number, values: [value.floor_mod(@prime())] }
+
   residue = @field.reduce(value)
-  @push(:number, 1, (_, _, edit payload) => { payload[0] = residue })
+  address = @make_room(1)
+  @words[address - 1] = residue
+  @seal(:number, 1)
 }
 
 // Makes a list that points at the items, and doesn't copy them.
 pub inline fn Stack.list(edit self, items: [Ref]) -> Ref {
-  @push(:list, items.size, (_, older, edit payload) => {
-    for at, item in items {
-      check(older, item)
-      payload[at] = item.address
+  claim @has_added(old self, result) and @is_sound() == (old self).is_sound()
+  claim every item in items { (old self).holds(item) }
+  claim @original(result) == Original { kind: :list, values: items.map(item => item.stamp) }
+
+  (start, address) = (@height, @make_room(items.size))
+  point_at(items, @words[..start], edit @words[start..address])
+  @seal(:list, items.size)
+}
+
+inline fn point_at(items: [Ref], older: [Int], edit payload: [Int]) {
+  proved require payload.size == items.size
+  claim every at, item in items { payload[at] == item.address and holds(older, item) }
+
+  for at, item in items {
+    invariant every done in 0..at {
+      payload[done] == items[done].address and holds(older, items[done])
     }
-  })
+
+    check(older, item)
+    payload[at] = item.address
+  }
 }
 
 // Makes the series c[0] + c[1] q + c[2] q^2 + …, with each coefficient taken modulo the prime. How
 // many there are is its precision: the later ones are unknown, and not zero.
 pub fn Stack.series(edit self, coefficients: [Int]) -> Ref {
-  @push(:series, coefficients.size, (field, _, edit payload) => {
+  claim @has_added(old self, result)
+
+  @push(coefficients.size, (field, _, edit payload) => {
     termwise.share(edit payload, (start, edit piece) => {
       termwise.reduce(field, coefficients[start..start + piece.size], edit piece)
     })
@@ -88,31 +135,52 @@ pub fn Stack.series(edit self, coefficients: [Int]) -> Ref {
 
 // Makes a series from a function that gives the coefficient for each exponent, in rising order.
 pub fn Stack.series_by(edit self, precision: Size, coefficient: fn(Int) -> Int) -> Ref {
-  @push(
-    :series,
-    precision,
-    (field, _, edit payload) => termwise.generate(field, edit payload, coefficient),
-  )
+  claim @has_added(old self, result)
+
+  @push(precision, (field, _, edit payload) => termwise.generate(field, edit payload, coefficient))
 }
 
 // Says whether a Ref is still good, which it is until its object is moved or freed.
-pub fn Stack.has(self, object: Ref) -> Bool { holds(@words[..@height], object) }
+pub fn Stack.has(self, object: Ref) -> Bool {
+  claim result == @holds(object)
 
-pub inline fn Stack.kind(self, object: Ref) -> Kind { layout.kind(@shape(object)) }
+  holds(@words[..@height], object)
+}
+
+pub inline fn Stack.kind(self, object: Ref) -> Kind {
+  claim @holds(object) and if @is_sound() { result == @original(object).kind }
+
+  layout.kind(@shape(object))
+}
 
 // A list's length or a series' precision. For a number, it's 1.
-pub inline fn Stack.size(self, object: Ref) -> Size { layout.payload_size(@shape(object)) }
+pub inline fn Stack.size(self, object: Ref) -> Size {
+  claim @holds(object) and if @is_sound() { result == @original(object).values.size }
+
+  layout.payload_size(@shape(object))
+}
 
 // A number's value, which is from 0 up to the prime.
-pub inline fn Stack.value(self, number: Ref) -> Int { @payload(number, :number).of(@words)[0] }
+pub inline fn Stack.value(self, number: Ref) -> Int {
+  claim @holds(number) and if @is_sound() { @original(number).values.get(0) == result }
+
+  @payload(number, :number).of(@words)[0]
+}
 
 pub inline fn Stack.item(self, list: Ref, index: Size) -> Ref {
+  claim @holds(list)
+    and if @is_sound() {
+      @original(list).values.get(index) == result.stamp and @holds(result)
+    }
+
   address = @payload(list, :list).of(@words)[index]
   Ref { address, stamp: @words[address] }
 }
 
 // Borrows a series' coefficients, each of which is from 0 up to the prime.
 pub inline fn Stack.coefficients(self, series: Ref) -> [Int] {
+  claim @holds(series) and if @is_sound() { result == @original(series).values }
+
   @payload(series, :series).of(@words)
 }
 
@@ -131,6 +199,7 @@ inline fn Stack.payload(self, object: Ref, kind: Kind) -> Span {
 
 inline fn Stack.shape(self, object: Ref) -> Int {
   check(@words[..@height], object)
+  proof if @is_sound() { reads_original(@history, @heap(), object.address) }
   @words[object.address + 1]
 }
 
@@ -142,12 +211,12 @@ inline fn check(words: [Int], object: Ref) {
   if not holds(words, object) { panic("stale Ref: its object was moved or freed") }
 }
 
-// Adds an object. `fill` is given the older objects' words, and sets all of the payload, which may
+// Adds a series. `fill` is given the older objects' words, and sets all of the payload, which may
 // hold what a freed object left.
-inline fn Stack.push(edit self, kind: Kind, size: Size, fill: fn(Field, [Int], edit [Int])) -> Ref {
+inline fn Stack.push(edit self, size: Size, fill: fn(Field, [Int], edit [Int])) -> Ref {
   (start, address) = (@height, @make_room(size))
   fill(@field, @words[..start], edit @words[start..address])
-  @seal(kind, size)
+  @seal(:series, size)
 }
 
 // Makes sure that an object of this size fits on top, and returns the address that it would have.
@@ -167,11 +236,61 @@ fn Stack.grow(edit self, size: Size) {
 
 // Makes an object of the payload that has been written on top.
 inline fn Stack.seal(edit self, kind: Kind, size: Size) -> Ref {
+  proved require @height + size <= @words.size
+  proved require if @is_sound() { @is_payload(kind, @words[@height..@height + size]) }
+  claim @history == (old @history).with_object((old self).next_original(kind, size))
+  claim @has_added(old self, result) and result.stamp == @last_stamp
+  claim if kind != :series { @is_sound() == (old self).is_sound() }
+
+  spec before = @heap()
+  spec earlier = @history
+  spec original = @next_original(kind, size)
   address = @height + size
+  @history = proof_only(@history.with_object(original))
   @last_stamp -= 1
   @words[address] = @last_stamp
   @words[address + 1] = layout.shape(kind, size)
   @height = address + trailer_size
   @peak_height = max(@peak_height, @height)
-  Ref { address, stamp: @last_stamp }
+  object = Ref { address, stamp: @last_stamp }
+  proof {
+    stays_fit(earlier, original)
+    if @history.has_no_negative_coefficient() {
+      adds_object(earlier, before, original, Heap { words: @words[..@height] })
+    }
+  }
+
+  object
+}
+
+// Whether the arithmetic has never given a negative coefficient. That it never does is only tested.
+pub spec fn Stack.is_sound(self) -> Bool { @history.has_no_negative_coefficient() }
+
+// What an object was made with. It stays the same after the object has been moved or freed.
+pub spec fn Stack.original(self, object: Ref) -> Original { @history.original(object.stamp) }
+
+pub spec fn Stack.holds(self, object: Ref) -> Bool { @heap().word(object.address) == object.stamp }
+
+// The Ref is good, and is to a new object.
+pub spec fn Stack.has_added(self, before: Stack, object: Ref) -> Bool {
+  @holds(object) and object.stamp < before.last_stamp
+}
+
+spec fn Stack.is_payload(self, kind: Kind, payload: [Int]) -> Bool {
+  match kind {
+    :number => every word in payload { word >= 0 }
+    :list => every word in payload { @heap().is_object(word) }
+    :series => true
+  }
+}
+
+// The object that sealing the payload on top would make.
+spec fn Stack.next_original(self, kind: Kind, size: Int) -> Original {
+  require 0 <= size <= @words.size - @height
+
+  payload = @words[@height..@height + size]
+  Original {
+    kind,
+    values: if kind == :list { payload.map(address => @heap().word(address)) } else { payload },
+  }
 }

@@ -33,6 +33,8 @@ pub fn payload_size(shape: Int) -> Size {
 }
 
 pub fn kind(shape: Int) -> Kind {
+  claim if shape >= 0 and kind_in(shape) < 3 { Int(result) == kind_in(shape) }
+
   match shape & 3 {
     0 => :number
     1 => :list

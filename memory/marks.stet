@@ -32,6 +32,7 @@ pub fn Stack.is_open(self, start: Mark) -> Bool {
 // updated, and any other Ref into the area may go stale. The mark stays open.
 pub fn Stack.collect(edit self, start: Mark, edit results: [Ref]) {
   require @is_open(start)
+  claim @has_collected(old self, start, old results, results)
   claim @keeps_below(old self, start)
   claim @is_open(start)
     and @base(start) == (old self).base(start)
@@ -44,23 +45,36 @@ pub fn Stack.collect(edit self, start: Mark, edit results: [Ref]) {
 
 // `finish` gets its own copy of this, which is quicker for knowing that there's one result.
 inline fn Stack.collect_area(edit self, start: Mark, edit results: [Ref]) {
-  spec before = (old self).collection(start, old results)
-  claim if before.is_valid() {
-    before.leaves(@heap())
-      and @heap().is_well_formed()
-      and has_no_debris(@heap(), before.base, results)
-  }
+  proved require @is_open(start)
+  claim @has_collected(old self, start, old results, results)
+  claim @keeps_below(old self, start) and @frames.size == start.depth + 1
+  claim @is_open(start)
+    and @base(start) == (old self).base(start)
+    and @last_kept(start) == @height - @base(start)
 
   base = @frames[start.depth].base
-  for object in results {
+  for index, object in results {
+    invariant every checked in results[..index] { checked.address < base or @holds(checked) }
+
     // An older result isn't checked, since that would read below the starting point.
     if object.address >= base { check(@words[..@height], object) }
   }
 
   plan: Plan = proof_only(@collection(start, results))
+  proof if @is_sound() {
+    unfold @history.describes(@heap())
+    unfold plan.is_valid()
+    prove plan.is_valid()
+  }
+
   kept = compact(edit @words[base..@height], base, edit results, plan)
   @height = base + kept
-  proof if plan.is_valid() { plan.concludes(@heap(), @words[base..@height], results) }
+  proof if @history.has_no_negative_coefficient() {
+    after = Heap { words: @words[..@height] }
+    plan.concludes(after, @words[base..@height], results)
+    plan.keeps_originals(after, @history)
+  }
+
   @frames[start.depth].kept = kept
   @frames.truncate(start.depth + 1)  // A later starting point could now be inside an object.
 }
@@ -73,7 +87,7 @@ pub fn Stack.collect_if_due(edit self, start: Mark, edit results: [Ref]) -> Bool
   spec has_grown = size * 100 >= (old self).last_kept(start) * old @policy.growth_factor.units
 
   claim result == (has_grown and size > 0 and size >= old @policy.min_words)
-  claim if result { Stack.collect called }
+  claim if result { @has_collected(old self, start, old results, results) }
   claim if result { @last_kept(start) == @height - @base(start) }
   claim if not result { identical(self, old self) and results == old results }
   claim @keeps_below(old self, start)
@@ -89,6 +103,7 @@ pub fn Stack.collect_if_due(edit self, start: Mark, edit results: [Ref]) -> Bool
 // Ends a routine: collects its area, closes its mark, and returns the new Ref to its result.
 pub fn Stack.finish(edit self, start: Mark, answer: Ref) -> Ref {
   require @is_open(start)
+  claim @has_collected(old self, start, [answer], [result])
   claim @keeps_below(old self, start) and @frames.size == start.depth
   claim never allocates
 
@@ -101,6 +116,7 @@ pub fn Stack.finish(edit self, start: Mark, answer: Ref) -> Ref {
 // Ends a routine that has several results, and updates them.
 pub fn Stack.finish_all(edit self, start: Mark, edit results: [Ref]) {
   require @is_open(start)
+  claim @has_collected(old self, start, old results, results)
   claim @keeps_below(old self, start) and @frames.size == start.depth
   claim never allocates
 
@@ -115,8 +131,10 @@ pub fn Stack.discard(edit self, start: Mark) {
   claim @height == (old self).base(start)
   claim never allocates
 
+  spec before = @heap()
   @height = @frames[start.depth].base
   @frames.truncate(start.depth)
+  proof if @is_sound() { discards_newest(@history, before, @heap()) }
 }
 
 // The stack's height when an open mark was made.
@@ -141,4 +159,27 @@ spec fn Stack.heap(self) -> Heap { Heap { words: @words[..@height] } }
 
 spec fn Stack.collection(self, start: Mark, results: [Ref]) -> Collection {
   Collection { heap: @heap(), base: @base(start), results }
+}
+
+// A collection made no object, and kept the results and all that they lead to, and nothing else in
+// the area. That those are unchanged is the first claim on Stack.
+pub spec fn Stack.has_collected(
+  self,
+  before: Stack,
+  start: Mark,
+  given: [Ref],
+  results: [Ref],
+) -> Bool {
+  plan = before.collection(start, given)
+  @history == before.history
+    and if before.is_sound() {
+      plan.leaves(@heap())
+        and has_no_debris(@heap(), plan.base, results)
+        and results.size == given.size
+        and every index, object in given {
+          results[index].stamp == object.stamp
+            and results[index].address == plan.moved(object.address)
+            and if before.holds(object) { @holds(results[index]) }
+        }
+    }
 }

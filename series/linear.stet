@@ -70,7 +70,7 @@ inline fn Stack.derive(
   fill: fn(Field, [Int], edit [Int]),
 ) -> Ref {
   terms = @payload(series, :series)
-  @push(:series, precision, (field, older, edit out) => fill(field, terms.of(older), edit out))
+  @push(precision, (field, older, edit out) => fill(field, terms.of(older), edit out))
 }
 
 // Makes a series from two others. `fill` is given the same stretch of all three.
@@ -81,7 +81,7 @@ inline fn Stack.combine(
   fill: pure fn(Field, [Int], [Int], edit [Int]),
 ) -> Ref {
   (a, b) = (@payload(left, :series), @payload(right, :series))
-  @push(:series, min(a.size, b.size), (field, older, edit out) => {
+  @push(min(a.size, b.size), (field, older, edit out) => {
     termwise.share(edit out, (start, edit piece) => {
       end = start + piece.size
       fill(field, a.of(older)[start..end], b.of(older)[start..end], edit piece)
