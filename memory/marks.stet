@@ -43,7 +43,8 @@ pub fn Stack.collect(edit self, start: Mark, edit results: [Ref]) {
   @collect_area(start, edit results)
 }
 
-// `finish` gets its own copy of this, which is quicker for knowing that there's one result.
+// `finish` gets its own copy of this, which is quicker for knowing that there's one result. Outside
+// its proof, it only takes `@words[base..@height]`, so that nothing below can be read.
 inline fn Stack.collect_area(edit self, start: Mark, edit results: [Ref]) {
   proved require @is_open(start)
   claim @has_collected(old self, start, old results, results)
@@ -57,7 +58,8 @@ inline fn Stack.collect_area(edit self, start: Mark, edit results: [Ref]) {
     invariant every checked in results[..index] { checked.address < base or @holds(checked) }
 
     // An older result isn't checked, since that would read below the starting point.
-    if object.address >= base { check(@words[..@height], object) }
+    if object.address < base { continue }
+    check(@words[base..@height], Ref { address: object.address - base, stamp: object.stamp })
   }
 
   plan: Plan = proof_only(@collection(start, results))
