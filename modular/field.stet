@@ -5,6 +5,7 @@ import ./rows { nearest }
 
 pub type Field { pub readonly prime: Int, pub readonly reciprocal: F64, pub readonly one: Scalar }
   where prime >= 2
+  claim @reciprocal == 1.0 / F64(@prime)
 
 // Returns none if the number isn't a prime.
 pub fn Field.modulo(number: Int) -> Field? {
@@ -40,6 +41,10 @@ pub inline fn Field.reduce(self, number: Int) -> Int {
 
 // The integer nearest to zero that a residue stands for.
 pub inline fn Field.centered(self, residue: Int) -> Int {
+  claim if 0 <= residue < @prime {
+    result.floor_mod(@prime) == residue and 2 * result.abs() <= @prime
+  }
+
   if residue > @prime / 2 { residue - @prime } else { residue }
 }
 
@@ -60,6 +65,8 @@ pub inline fn Field.subtract(self, a: Int, b: Int) -> Int {
 }
 
 pub fn Field.multiply(self, a: Int, b: Int) -> Int {
+  claim if 0 <= a < @prime and 0 <= b < @prime { result == a * b % @prime }
+
   (_, remainder) = u64(a).mul_high(u64(b)).div_wide(u64(a) *% u64(b), u64(@prime))
   Int(remainder)
 }
@@ -86,7 +93,22 @@ pub fn Field.inverse(self, residue: Int) -> Int {
 // The quotient has to be less than 2^51, and right to within a half. What's left is then nearer to
 // zero than the prime is, so the low bits hold all of it.
 pub inline fn Field.settle(self, low_bits: Int, quotient: F64) -> Int {
-  remainder = u64.wrap(low_bits -% nearest(quotient) *% @prime)
+  @remainder(low_bits, nearest(quotient))
+}
+
+// The same, once the quotient is a whole number that's out by less than one.
+inline fn Field.remainder(self, low_bits: Int, quotient: Int) -> Int {
+  claim every number: i128 {
+    if Int.wrap(number) == low_bits and -@prime < number - quotient * @prime < @prime {
+      result == number.floor_mod(@prime)
+    }
+  } by {
+    rest = number - quotient * @prime
+    prove Int.wrap(rest) == low_bits -% quotient *% @prime
+    prove result == if rest < 0 { rest + @prime } else { rest }
+  }
+
+  remainder = u64.wrap(low_bits -% quotient *% @prime)
   Int.wrap(min(remainder, remainder +% u64(@prime)))
 }
 
@@ -98,14 +120,39 @@ fn Scalar.new(low: Int, high: Int, reciprocal: F64) -> Scalar {
   Scalar { low, high, low_ratio: F64(low) * reciprocal, high_ratio: F64(high) * reciprocal }
 }
 
+// Whether a scalar is as its comment says.
+spec fn Field.is_prepared(self, scalar: Scalar) -> Bool {
+  0 <= scalar.low < @prime
+    and scalar.high == (scalar.low << 32) % @prime
+    and scalar.low_ratio == F64(scalar.low) * (1.0 / F64(@prime))
+    and scalar.high_ratio == F64(scalar.high) * (1.0 / F64(@prime))
+}
+
 pub inline fn Field.scalar(self, residue: Int) -> Scalar {
+  tested claim if 0 <= residue < @prime { result.low == residue and @is_prepared(result) }
+
   high = @settle(residue <<% 32, F64(residue) * @reciprocal * 4_294_967_296.0)
   Scalar.new(residue, high, @reciprocal)
 }
 
 // Multiplies any Int by the scalar. Taking it in halves keeps the quotient below 2^33.
 pub inline fn Field.times(self, scalar: Scalar, number: Int) -> Int {
+  tested claim if @is_prepared(scalar) { result == (scalar.low * number).floor_mod(@prime) }
+
   (low, high) = (number & 0xffff_ffff, number >> 32)
-  quotient = F64(low).mul_add(scalar.low_ratio, F64(high) * scalar.high_ratio)
-  @settle(low *% scalar.low +% high *% scalar.high, quotient)
+  @settle(low *% scalar.low +% high *% scalar.high, @quotient(scalar, low, high))
+}
+
+// The quotient by the prime of the sum that `times` settles. It's right to within a thousandth.
+inline fn Field.quotient(self, scalar: Scalar, low: Int, high: Int) -> F64 {
+  proved require 0 <= low < 1 << 32, -(1 << 31) <= high < 1 << 31
+
+  spec sum = F64(low) * F64(scalar.low) + F64(high) * F64(scalar.high)
+  claim if @is_prepared(scalar) {
+    result.abs() < 1e10 and (result * F64(@prime) - sum).abs() <= 0.001 * F64(@prime)
+  }
+
+  prove if @is_prepared(scalar) { 0.0 <= scalar.low_ratio <= 1.01 }
+  prove if @is_prepared(scalar) { 0.0 <= scalar.high_ratio <= 1.01 }
+  F64(low).mul_add(scalar.low_ratio, F64(high) * scalar.high_ratio)
 }

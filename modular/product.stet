@@ -72,7 +72,7 @@ fn Multiplier.multiply_by_transforms(edit self, left: [Int], right: [Int], edit 
 // f g = 1 + x^n e, then g - x^n g e is right to twice as many terms.
 // allow(may-not-terminate): each level of the recursion leaves at most three quarters of the terms.
 pub fn Multiplier.invert(edit self, terms: [Int], edit out: [Int]) {
-  require out.size == terms.size
+  require out.size == terms.size, out.size > 0
 
   if out.size == 1 {
     out[0] = @field.inverse(terms[0])

@@ -7,7 +7,11 @@ pub const lanes = 8
 pub const rounder = 6_755_399_441_055_744.0
 
 // The nearest integer to a float that's within 2^51 of zero.
-pub inline fn nearest(number: F64) -> Int { Int.wrap((number + rounder).bits() -% rounder.bits()) }
+pub inline fn nearest(number: F64) -> Int {
+  tested claim if number.abs() <= F64(1 << 51) { (F64(result) - number).abs() <= 0.5 }
+
+  Int.wrap((number + rounder).bits() -% rounder.bits())
+}
 
 pub inline fn load<T: Plain>(items: [T], at: Size) -> [T; lanes] {
   require at + lanes <= items.size
