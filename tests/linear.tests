@@ -1,4 +1,4 @@
-import onepass { Stack }
+import onepass { NotPrime, Stack }
 import random
 import ../modular/plain
 
@@ -81,4 +81,23 @@ test "sums, differences and multiples are the plain ones" (seed: u32) {
 test "so are those that are long enough to be done in pieces" {
   var rng = random.new(1)
   expect_plain_answers(each(691, 9_223_372_036_854_775_783), 131_075, edit rng)
+}
+
+// A product that leaves half of the prime has a quotient that could be rounded either way.
+test "a multiple is exact for the least and greatest prime of every width, even in a near tie" {
+  width = each(2..=63)
+  step = each(1, -1)
+  var prime = if step == 1 { 1 << (width - 1) } else { Int.max_value() >> (63 - width) }
+  while Stack.new(prime) fails NotPrime { .. } { prime += step }
+
+  var rng = random.new(width), stack = Stack.new(prime)
+  expect_plain_answers(prime, 20, edit rng)
+  wanted = [0, 1, prime / 2, (prime / 2 + 1) % prime, prime - 1].repeat(4)
+  for factor in [prime - 1, prime / 2, 1 + rng.below(prime - 1)] {
+    reciprocal = stack.inverse(stack.series([factor]))
+    inverse = stack.coefficients(reciprocal)[0]
+    terms = stack.series(wanted.map(residue => plain.times(residue, inverse, prime)))
+    multiple = stack.scale(terms, factor)
+    expect stack.coefficients(multiple) == wanted
+  }
 }
