@@ -482,12 +482,15 @@ inline fn fetch(area: [Int], position: Int) {
 }
 
 // Where one pointer leads far down, others probably do. This asks for what the next few lists below
-// `end` point at, so that their cache misses overlap. It returns how far it got.
+// `end` point at, so that their cache misses overlap. It returns how far it got. It's only a hint,
+// so it stays in range whatever the words hold.
 fn fetch_targets(area: [Int], base: Size, end: Int, fetched: Int) -> Int {
+  require 0 <= end <= area.size
+
   var next = min(end, fetched)
-  while next > max(end - target_lookahead, 0) {
+  while next >= max(end - target_lookahead, 0) + trailer_size {
     position = next - trailer_size
-    next = position - layout.payload_size(area[position + 1])
+    next = max(position - layout.payload_size(area[position + 1]), 0)
     if not layout.is_kind(area[position + 1], :list) { continue }
     for address in area[next..position].first_items(target_lookahead) {
       if address >= base { area.prefetch(address - base) }
