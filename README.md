@@ -70,14 +70,31 @@ bench/session.stet is a reading group's working session, run modulo each of 691,
 
 ## What's proved, and what's tested
 
-Proved, for calls that return:
-- Collecting, finishing and discarding leave every word below the starting point where it was, and unchanged.
-- `collect` allocates no memory.
-- `collect_if_due` collects exactly when the area isn't empty, has at least `min_words`, and has grown by the factor from the size recorded for its mark. Otherwise it changes nothing. Each collection records the size that it left. That other calls leave that record alone is only tested.
+The proofs are about calls that return. `stet prove --list-claims` lists the claims, memory/collection.stet says what a collection has to do, and proofs/ has the arguments.
+
+Proved:
+- **Nothing below the starting point is moved or changed** by collecting, finishing or discarding. Making an object or doing arithmetic changes nothing that was already on the stack.
+- **`collect_if_due` collects exactly when** the area isn't empty, has at least `min_words`, and has grown by the factor from the size recorded for its mark. Otherwise it changes nothing. That record starts at 0, each collection from that mark sets it to the size that it left, and no other call changes it.
+- **Reading a stale Ref, or putting one in a list, never returns.**
+
+Proved, provided that the arithmetic has never given a negative coefficient, which is only tested:
+- **A good Ref reads what its object was made with,** however many collections there have been, and so never another object's data. That covers its kind, its size, a number's value, a series' coefficients and which objects a list's items are.
+- **A collection keeps the results and all that they lead to,** in their order, and gives back a good Ref for each good result.
+- **It frees all the rest** of the area.
+- **Shared parts stay shared, and separate objects stay separate.** An object is on the stack at most once, and two good Refs are equal exactly if they're to the same object.
+- **The scan and the slide never panic,** given good results. That they come to an end is only tested.
+
+The arithmetic is **not proved exact.** Only these parts of it are proved:
+- The sum, difference and product of two residues, and the residue of an Int, as `number` takes it.
+- A wide number's residue comes out exactly from its low 64 bits, if its quotient by the prime is right to within one.
+- The float that estimates that quotient for a multiple by a prepared scalar is right to within a thousandth. That's stated in floats, and isn't joined to the line above.
 
 Only tested:
-- Nothing below the starting point is read. The scan and the slide are only given the slice above it, and a test fills the rest with nonsense.
-- Kept coefficients are unchanged, shared parts stay shared, all debris is freed, and a stale Ref is never taken for another object. Random nested routines are compared with a plain model.
-- The arithmetic is exact. Products and multiples use floats, and the bounds that keep those exact are argued in comments and tested at their limits. The answers are compared with plain sums for primes of every width, and at a million terms with products' values at a point and with Ramanujan's congruences.
+- **The rest of the arithmetic,** including the coefficients that `series` and `series_by` store. Rounding a float to an Int, multiplying by a scalar, and reducing and multiplying in floats have `tested claim`s, which the tests try on a sample of their calls. The bounds for whole products and transforms are argued in comments, and tested at their limits. The answers are compared with plain sums for primes of every width, and at a million terms with products' values at a point and with Ramanujan's congruences.
+- **Nothing below the starting point is read.** The collector is only given the slice above it. A test fills the rest with nonsense, and ends random areas in each of the five ways.
+- **The answers don't depend on the number of cores.** test/cores.sh compares 1, 2, 3, 4 and 7.
+- **Valid calls succeed, and a closed mark stays closed.** Random nested routines are compared with a plain model.
 
-Checked at run time: that a Ref that's read is good and of the right kind, and that a mark is open.
+Checked by the compiler, and not proved: that collecting, finishing and discarding allocate no memory. It checks this package's own native build, and not an importer's program or JavaScript. Nothing checks that there's just one scan and one slide, other than reading memory/compaction.stet.
+
+Checked at run time: that a Ref that's read, or a result above the starting point, is good, that an object is of the right kind, and that a mark is open.
