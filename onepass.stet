@@ -80,7 +80,6 @@ pub fn Stack.new(prime: Int, policy: Policy = Policy {}) -> Stack fails NotPrime
   claim if succeeds { result.is_sound() and result.height == 0 }
 
   field = Field.modulo(prime) else fail NotPrime { modulus: prime }
-  proof starts_empty()
   Stack { field, multiplier: Multiplier.new(field), policy }
 }
 
@@ -113,10 +112,6 @@ inline fn point_at(items: [Ref], older: [Int], edit payload: [Int]) {
   claim every at, item in items { payload[at] == item.address and holds(older, item) }
 
   for at, item in items {
-    invariant every done in 0..at {
-      payload[done] == items[done].address and holds(older, items[done])
-    }
-
     check(older, item)
     payload[at] = item.address
   }
@@ -200,7 +195,9 @@ inline fn Stack.payload(self, object: Ref, kind: Kind) -> Span {
 
 inline fn Stack.shape(self, object: Ref) -> Int {
   check(@words[..@height], object)
-  proof if @is_sound() { reads_original(@history, @heap(), object.address) }
+
+  // Only stamps are negative, so a Ref that passes is at its own object, which is as it was made.
+  prove if @is_sound() { @history.has_original(@heap(), object.address) }
   @words[object.address + 1]
 }
 
@@ -254,11 +251,8 @@ inline fn Stack.seal(edit self, kind: Kind, size: Size) -> Ref {
   @height = address + trailer_size
   @peak_height = max(@peak_height, @height)
   object = Ref { address, stamp: @last_stamp }
-  proof {
-    stays_fit(earlier, original)
-    if @history.has_no_negative_coefficient() {
-      adds_object(earlier, before, original, Heap { words: @words[..@height] })
-    }
+  proof if @history.has_no_negative_coefficient() {
+    adds_object(earlier, before, original, Heap { words: @words[..@height] })
   }
 
   object

@@ -88,29 +88,6 @@ pub proof fn Heap.describe(self, address: Int) {
   claim if @is_list(address) {
     every at in start..address { @word(at) + 2 <= start and @is_object(@word(at)) }
   }
-
-  unfold @is_well_formed()
-  prove @is_intact(address)
-  unfold @is_intact(address)
-  prove not @is_object(start - 1) by {
-    if start > 0 {
-      prove @is_intact(start - 2)
-      unfold @is_intact(start - 2)
-    }
-  }
-
-  prove every at in start..address + 1 { @owner(at) == address } by { @finds_owner(at, address) }
-  unfold @owner(address + 1)
-}
-
-proof fn Heap.finds_owner(self, at: Int, address: Int) {
-  require at <= address, @is_object(address)
-  require every between in at - 1..address { not @is_object(between) }
-  decreases address - at
-  claim @owner(at) == address
-
-  unfold @owner(at)
-  if at < address { @finds_owner(at + 1, address) }
 }
 
 // A word below a boundary is part of an object that's wholly below it.
@@ -119,23 +96,16 @@ pub proof fn Heap.owned_below(self, at: Int, end: Int) {
   decreases end
   claim @is_object(@owner(at)) and @start(@owner(at)) <= at and @owner(at) + 2 <= end
 
-  @describe(end - 2)
   if at < @start(end - 2) { @owned_below(at, @start(end - 2)) }
 }
 
 pub proof fn Heap.owned(self, at: Int) {
   require @is_well_formed(), 0 <= at < @size()
   claim @is_object(@owner(at)) and @start(@owner(at)) <= at
-
-  unfold @is_well_formed()
-  @owned_below(at, @size())
 }
 
 // No object straddles a boundary.
 pub proof fn Heap.on_one_side(self, address: Int, boundary: Int) {
   require @is_well_formed(), @is_object(address), @is_boundary(boundary)
   claim address + 2 <= boundary or boundary <= @start(address)
-
-  @describe(address)
-  if boundary > 0 { @describe(boundary - 2) }
 }

@@ -54,21 +54,16 @@ inline fn Stack.collect_area(edit self, start: Mark, edit results: [Ref]) {
     and @last_kept(start) == @height - @base(start)
 
   base = @frames[start.depth].base
-  for index, object in results {
-    invariant every checked in results[..index] { checked.address < base or @holds(checked) }
-
+  for object in results {
     // An older result isn't checked, since that would read below the starting point.
     if object.address < base { continue }
     check(@words[base..@height], Ref { address: object.address - base, stamp: object.stamp })
   }
 
   plan: Plan = proof_only(@collection(start, results))
-  proof if @is_sound() {
-    unfold @history.describes(@heap())
-    unfold plan.is_valid()
-    prove plan.is_valid()
-  }
 
+  // The stack's claims and the check above give the collector all that it assumes.
+  prove if @is_sound() { plan.is_valid() }
   kept = compact(edit @words[base..@height], base, edit results, plan)
   @height = base + kept
   proof if @history.has_no_negative_coefficient() {

@@ -104,7 +104,6 @@ inline fn Field.remainder(self, low_bits: Int, quotient: Int) -> Int {
     }
   } by {
     rest = number - quotient * @prime
-    prove Int.wrap(rest) == low_bits -% quotient *% @prime
     prove result == if rest < 0 { rest + @prime } else { rest }
   }
 

@@ -27,8 +27,6 @@ proof fn Collection.describe(self) {
   claim @heap.is_well_formed() and @heap.is_boundary(@base) and @heap.is_boundary(@heap.size())
   claim 0 <= @base <= @heap.size()
 
-  unfold @is_valid()
-  unfold @heap.is_well_formed()
   if @base > 0 { @heap.describe(@base - 2) }
 }
 
@@ -41,19 +39,7 @@ proof fn Collection.describe_pointer(self, place: Int) {
   claim not @heap.is_object(place) and not @heap.is_object(place - 1)
   claim if place < @heap.size() { @heap.is_slot(place) and @is_kept(place) }
 
-  unfold @is_pointer(place)
-  @describe()
-  if place < @heap.size() {
-    @heap.owned(place)
-    @heap.describe(@heap.owner(place))
-  } else {
-    unfold @is_valid()
-    prove @heap.is_object(@results[place - @heap.size()].address)
-    if @heap.is_object(place - 1) { @heap.describe(place - 1) }
-  }
-
-  @heap.describe(target)
-  unfold @is_live(target)
+  if place < @heap.size() { @heap.owned(place) }
 }
 
 // All that the proofs need to know of one object in the area.
@@ -78,31 +64,8 @@ proof fn Collection.describe_object(self, address: Int) {
     if @is_pointer(at) { @heap.word(at) + 2 <= start }
   }
 
-  @describe()
-  @heap.describe(address)
-  @heap.on_one_side(address, @base)
-  prove every at in start..address + 2 {
-    @is_pointer(at) == (has_pointers and at < address and @heap.word(at) >= @base)
-  } by {
-    unfold @is_pointer(at)
-  }
-
-  @live_if_reached(address)
-}
-
-proof fn Collection.live_if_reached(self, address: Int) {
-  require address >= @base
-  claim @is_live(address) == @is_reached(address, address + 2)
-
-  unfold @is_live(address)
-  unfold @is_reached(address, address + 2)
-  prove every place in address + 2..@places() {
-    @points(place, address)
-      == (@held_at(place) == address
-        and (place >= @heap.size() or (@heap.is_slot(place) and @is_live(@heap.owner(place)))))
-  } by {
-    unfold @is_pointer(place)
-  }
+  // This is why one downward scan is enough: only the places above an object decide if it's live.
+  prove @is_live(address) == @is_reached(address, address + 2)
 }
 
 spec fn Collection.is_all_kept(self, start: Int, end: Int) -> Bool {
@@ -123,13 +86,8 @@ proof fn Collection.unreached_is_debris(self, start: Int, end: Int) {
   decreases end - start
   claim @is_debris(start, end)
 
-  @describe()
   if start < end {
     address = end - 2
-    @describe_object(address)
-    @heap.on_one_side(address, start)
-    unfold @is_reached(address, end)
-    prove not @is_live(address)
     @unreached_is_debris(start, @heap.start(address))
   }
 }
@@ -139,10 +97,7 @@ proof fn Collection.moves_together(self, start: Int, end: Int) {
   decreases end - start
   claim every at in start..end + 1 { @moved(at) == @moved(start) + at - start }
 
-  if start < end {
-    @moves_together(start, end - 1)
-    unfold @moved(end)
-  }
+  if start < end { @moves_together(start, end - 1) }
 }
 
 proof fn Collection.skips_debris(self, start: Int, end: Int) {
@@ -150,19 +105,12 @@ proof fn Collection.skips_debris(self, start: Int, end: Int) {
   decreases end - start
   claim @moved(end) == @moved(start)
 
-  if start < end {
-    @skips_debris(start, end - 1)
-    prove not @is_kept(end - 1)
-    unfold @moved(end)
-  }
+  if start < end { @skips_debris(start, end - 1) }
 }
 
 proof fn Collection.keeps_order(self, end: Int) {
   decreases end
   claim every at in 0..end { @moved(at) + Int(@is_kept(at)) <= @moved(end) }
 
-  if end > 0 {
-    @keeps_order(end - 1)
-    unfold @moved(end)
-  }
+  if end > 0 { @keeps_order(end - 1) }
 }

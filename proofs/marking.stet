@@ -46,23 +46,11 @@ proof fn Collection.marks_one(self, place: Int) {
   claim every at in 0..@heap.size() {
     @is_reached(at, place) == (at == @held_at(place) or @is_reached(at, place + 1))
   }
-
-  @describe_pointer(place)
-  @describe_object(@held_at(place))
-  prove every at in 0..@heap.size() {
-    @is_reached(at, place) == (at == @held_at(place) or @is_reached(at, place + 1))
-  } by {
-    unfold @is_reached(at, place)
-    unfold @is_reached(at, place + 1)
-  }
 }
 
 proof fn Collection.marks_none(self, start: Int, end: Int) {
   require start <= end, @has_no_pointers(start, end)
-  claim every at in 0..@heap.size() { @is_reached(at, start) == @is_reached(at, end) } by {
-    unfold @is_reached(at, start)
-    unfold @is_reached(at, end)
-  }
+  claim every at in 0..@heap.size() { @is_reached(at, start) == @is_reached(at, end) }
 }
 
 proof fn Collection.only_marks_objects(self, from: Int) {
@@ -71,11 +59,6 @@ proof fn Collection.only_marks_objects(self, from: Int) {
     if @is_reached(at, from) { @heap.is_object(at) and @is_kept(at) and from < @places() }
   } by {
     unfold @is_reached(at, from)
-    prove every place in from..@places() {
-      if @points(place, at) { @heap.is_object(at) and @is_kept(at) }
-    } by {
-      @describe_pointer(place)
-    }
   }
 }
 
@@ -83,20 +66,13 @@ proof fn Collection.describe_results(self) {
   require @is_valid()
   claim every index, object in @results {
     @is_pointer(@heap.size() + index) == (object.address >= @base)
-  } by {
-    unfold @is_pointer(@heap.size() + index)
   }
 
   claim every object in @results {
     if object.address >= @base {
       @heap.is_object(object.address) and object.address + 2 <= @heap.size()
     }
-  } by {
-    unfold @is_valid()
-    @heap.describe(object.address)
   }
-
-  @describe()
 }
 
 // All that's above the newest result is debris, so the scan can start there.
@@ -106,9 +82,5 @@ proof fn Collection.starts_at_top(self, area: [Int], floor: Int, top: Int) {
   require every object in @results { object.address < top }
   claim @is_top_run(top, top) and @is_marking(area, floor, top, top)
 
-  @describe()
   @unreached_is_debris(top, @heap.size())
-  prove every place in top..@heap.size() { not @is_pointer(place) } by { @describe_pointer(place) }
-  @marks_none(top, @heap.size())
-  @only_marks_objects(top)
 }

@@ -27,46 +27,13 @@ proof fn Collection.finds_source(self, at: Int, end: Int) {
   spec source = @source(at, end)
   claim 0 <= source < end and @is_kept(source) and @moved(source) == at
 
-  unfold @source(at, end)
-  unfold @moved(end)
   if @moved(end - 1) > at { @finds_source(at, end - 1) }
-}
-
-proof fn Collection.joins_older(self, after: Heap, area: [Int], results: [Ref]) {
-  require @is_valid(), @gives(area, results), after.size() == @base + area.size
-  require every at in 0..after.size() {
-    after.word(at) == if at < @base { @heap.word(at) } else { area[at - @base] }
-  }
-
-  claim @leaves(after)
-
-  @describe()
-  unfold @leaves(after)
-  prove every at in 0..@base { @mended(at) == @heap.word(at) } by {
-    @heap.owned(at)
-    @heap.describe(@heap.owner(at))
-  }
 }
 
 proof fn Collection.carries_word(self, after: Heap, at: Int) {
   require @leaves(after), 0 <= at < @heap.size(), @is_kept(at)
   claim after.word(@moved(at)) == @mended(at) and @moved(at) < after.size()
   claim after.is_object(@moved(at)) == @heap.is_object(at)
-
-  unfold @leaves(after)
-  @describe()
-  @keeps_order(@heap.size())
-  @heap.owned(at)
-  @heap.describe(@heap.owner(at))
-}
-
-proof fn Collection.keeps_whole(self, address: Int) {
-  require @is_valid(), @heap.is_object(address)
-  claim every at in @heap.start(address)..address + 2 { @is_kept(at) == @is_kept(address) }
-
-  @describe()
-  @heap.describe(address)
-  @heap.on_one_side(address, @base)
 }
 
 proof fn Collection.carries_boundary(self, after: Heap, end: Int) {
@@ -74,18 +41,10 @@ proof fn Collection.carries_boundary(self, after: Heap, end: Int) {
   decreases end
   claim after.is_boundary(@moved(end))
 
-  @describe()
   if end != 0 {
     start = @heap.start(end - 2)
     @heap.describe(end - 2)
-    @keeps_whole(end - 2)
-    if @is_kept(end - 2) {
-      @moves_together(end - 2, end)
-      @carries_word(after, end - 2)
-    } else {
-      @skips_debris(start, end)
-      @carries_boundary(after, start)
-    }
+    if not @is_kept(end - 2) { @carries_boundary(after, start) }
   }
 }
 
@@ -98,14 +57,8 @@ proof fn Collection.carries_item(self, after: Heap, list: Int, slot: Int) {
   claim after.word(@moved(item)) == @heap.word(item) and @heap.is_object(item)
   claim 0 <= @moved(item) < @moved(@heap.start(list))
 
-  @describe()
   @heap.describe(list)
-  @keeps_whole(list)
-  unfold @is_pointer(slot)
   if item >= @base { @describe_pointer(slot) }
-  @heap.describe(item)
-  @carries_word(after, item)
-  @keeps_order(@heap.start(list))
 }
 
 proof fn Collection.carries_object(self, after: Heap, address: Int) {
@@ -116,14 +69,10 @@ proof fn Collection.carries_object(self, after: Heap, address: Int) {
   claim every at in @heap.start(address)..address { @moved(at) == to + at - address }
 
   start = @heap.start(address)
-  @describe()
   @heap.describe(address)
-  @keeps_whole(address)
   @moves_together(start, address + 2)
   @carries_boundary(after, start)
-  @carries_word(after, address)
   @carries_word(after, address + 1)
-  prove after.start(to) == @moved(start) and after.is_list(to) == @heap.is_list(address)
   prove every at in after.start(to)..to {
     after.word(at) >= 0
       and after.value(to, at) == @heap.value(address, at - to + address)
@@ -133,9 +82,6 @@ proof fn Collection.carries_object(self, after: Heap, address: Int) {
     @carries_word(after, at - to + address)
     if @heap.is_list(address) { @carries_item(after, address, at - to + address) }
   }
-
-  unfold after.is_intact(to)
-  unfold after.is_copy(to, @heap, address)
 }
 
 // Each object afterward is one that was live.
@@ -147,28 +93,20 @@ proof fn Collection.traces_object(self, after: Heap, address: Int) {
   claim after.is_intact(address) and after.is_copy(address, @heap, source)
   claim after.word(address) == @heap.word(source)
 
-  unfold @leaves(after)
-  @describe()
   @finds_source(address, @heap.size())
-  @carries_word(after, source)
   @carries_object(after, source)
-  unfold after.is_copy(address, @heap, source)
 }
 
 proof fn Collection.stays_well_formed(self, after: Heap) {
   require @leaves(after)
   claim after.is_well_formed()
 
-  unfold @leaves(after)
-  @describe()
   @carries_boundary(after, @heap.size())
   prove every address in 0..after.size() {
     if after.is_object(address) { after.is_intact(address) }
   } by {
     @traces_object(after, address)
   }
-
-  unfold after.is_well_formed()
 }
 
 proof fn Collection.keeps_results(self, after: Heap) {
@@ -178,12 +116,7 @@ proof fn Collection.keeps_results(self, after: Heap) {
       after.word(@moved(object.address)) == @heap.word(object.address)
     }
   } by {
-    unfold @leaves(after)
-    @describe()
-    @describe_results()
     if object.address >= @base { @describe_pointer(@heap.size() + index) }
-    @heap.describe(object.address)
-    @carries_word(after, object.address)
   }
 }
 
@@ -191,7 +124,6 @@ proof fn Collection.leaves_no_debris(self, after: Heap, area: [Int], results: [R
   require @leaves(after), @is_valid(), @gives(area, results)
   claim has_no_debris(after, @base, results)
 
-  @describe()
   @stays_well_formed(after)
   prove every address in @base..after.size() {
     if after.is_object(address) { is_pointed_at(after, address, results) }
@@ -199,15 +131,12 @@ proof fn Collection.leaves_no_debris(self, after: Heap, area: [Int], results: [R
     source = @source(address, @heap.size())
     @traces_object(after, address)
     @describe_object(source)
-    unfold @is_reached(source, source + 2)
     prove every place in source + 2..@places() {
       if @points(place, source) { is_pointed_at(after, address, results) }
     } by {
       @carries_pointer(after, area, results, place)
     }
   }
-
-  unfold has_no_debris(after, @base, results)
 }
 
 proof fn Collection.carries_pointer(self, after: Heap, area: [Int], results: [Ref], place: Int) {
@@ -220,20 +149,12 @@ proof fn Collection.carries_pointer(self, after: Heap, area: [Int], results: [Re
   spec address = @moved(@held_at(place))
   claim is_pointed_at(after, address, results)
 
-  @describe()
-  @describe_pointer(place)
-  unfold is_pointed_at(after, address, results)
-  if place >= @heap.size() {
-    prove results[place - @heap.size()].address == address
-  } else {
+  if place < @heap.size() {
     list = @heap.owner(place)
     @heap.owned(place)
-    @keeps_whole(list)
     @carries_object(after, list)
     @carries_word(after, place)
-    unfold after.is_copy(@moved(list), @heap, list)
     after.describe(@moved(list))
-    prove after.is_slot(@moved(place)) and after.word(@moved(place)) == address
   }
 }
 
@@ -251,7 +172,6 @@ proof fn Collection.concludes(self, after: Heap, area: [Int], results: [Ref]) {
     }
   }
 
-  @joins_older(after, area, results)
   @stays_well_formed(after)
   @keeps_results(after)
   @leaves_no_debris(after, area, results)

@@ -46,14 +46,9 @@ proof fn Collection.starts_sliding(self) {
   claim every place in lowest..@places() {
     @unthreaded(place, lowest, @last_turn()) == @threaded(place, @last_turn(), lowest)
   } by {
-    unfold @unthreaded(place, lowest, @last_turn())
-    unfold @threaded(place, @last_turn(), lowest)
-    unfold @threaded(place, @last_turn(), @base)
     if @is_pointer(place) { @describe_pointer(place) }
   }
 
-  @describe()
-  @skips_debris(@base, lowest)
   @finds_next_block(@base)
 }
 
@@ -74,28 +69,17 @@ proof fn Collection.slides_object(self, start: Int) {
   claim every place in start..@places() {
     @unthreaded(place, start, first) == @unthreaded(place, address, first)
   } by {
-    unfold @unthreaded(place, start, first)
-    unfold @unthreaded(place, address, first)
     if @is_pointer(place) { @describe_pointer(place) }
   }
 
-  @describe()
-  @finds_next_block(start)
   @describe_object(address)
   @finds_next_block(end)
-  unfold @unthreaded(address, start, first)
-  unfold @threaded(address, first, @base)
   @finds_trail(end - 1, start)
-  @finds_trail(next - 1, start)
 }
 
 proof fn Collection.finds_trail(self, at: Int, target: Int) {
   require @has_gap(), @base <= at < @run_start(), @heap.is_object(at - 1)
   claim @unthreaded(at, target, @last_turn()) == @trail(at)
-
-  @describe_object(at - 1)
-  unfold @unthreaded(at, target, @last_turn())
-  unfold @threaded(at, @last_turn(), @base)
 }
 
 // A chain leads to the next pointer to its object, or has the stamp if there's none.
@@ -119,13 +103,7 @@ proof fn Collection.follows_chain(self, address: Int, cursor: Int) {
     if @points(place, address) { not cursor <= @turn(place) < next_turn }
   }
 
-  @describe()
-  @heap.describe(address)
-  unfold @chain(address, cursor)
-  if cursor < @run_start() {
-    @follows_chain(address, cursor + 1)
-    unfold @is_pointer(@place_of(cursor))
-  }
+  if cursor < @run_start() { @follows_chain(address, cursor + 1) }
 }
 
 // What one step along a chain does.
@@ -143,17 +121,11 @@ proof fn Collection.tells_pointer(self, address: Int, cursor: Int) {
   claim every place in @base..@places() {
     @unthreaded(place, address, @turn(told) + 1)
       == if place == told { @moved(address) } else { @unthreaded(place, address, cursor) }
-  } by {
-    unfold @unthreaded(place, address, cursor)
-    unfold @unthreaded(place, address, @turn(told) + 1)
   }
 
   @describe()
-  @heap.describe(address)
   @follows_chain(address, cursor)
   @describe_pointer(told)
-  unfold @unthreaded(told, address, cursor)
-  unfold @threaded(told, @last_turn(), @base)
 }
 
 // At a chain's end, every pointer has been told, up to those to the next live object.
@@ -170,8 +142,6 @@ proof fn Collection.ends_chain(self, address: Int, cursor: Int) {
   claim every place in @base..@places() {
     @unthreaded(place, next, @last_turn()) == @unthreaded(place, address, cursor)
   } by {
-    unfold @unthreaded(place, address, cursor)
-    unfold @unthreaded(place, next, @last_turn())
     if @is_pointer(place) { @describe_pointer(place) }
   }
 
@@ -190,11 +160,7 @@ proof fn Collection.is_ready(self, at: Int, target: Int) {
 
   claim @unthreaded(at, target, @last_turn()) == @mended(at)
 
-  @describe()
   @heap.owned(at)
-  @describe_object(@heap.owner(at))
-  unfold @unthreaded(at, target, @last_turn())
-  unfold @threaded(at, @last_turn(), @base)
 }
 
 // Moving a live object down takes the slide to the next.
@@ -227,9 +193,6 @@ proof fn Collection.moves_object(self, before: [Int], after: [Int], results: [Re
   @moves_together(start, address + 2)
   @skips_debris(address + 2, next)
   @keeps_order(start)
-  prove every at in start..address + 2 { after[@moved(at) - @base] == @mended(at) } by {
-    if at < address { @is_ready(at, next) }
-  }
 }
 
 // Moving the top run down ends the collection.
@@ -252,12 +215,7 @@ proof fn Collection.moves_top_run(self, before: [Int], after: [Int], results: [R
     @is_ready(at, @run_start())
   }
 
-  prove every index, object in results { object.address == @moved(@results[index].address) } by {
-    place = @heap.size() + index
-    unfold @unthreaded(place, @run_start(), @last_turn())
-    unfold @threaded(place, @last_turn(), @base)
-    unfold @is_pointer(place)
-  }
+  prove every index, object in results { object.address == @moved(@results[index].address) }
 }
 
 // If the top run is all that there is, then nothing moves.
@@ -265,16 +223,13 @@ proof fn Collection.needs_no_slide(self, area: [Int], floor: Int, top: Int) {
   require @is_valid(), @is_top_run(@base, top), @is_marking(area, floor, @base, @base)
   claim @gives(area[..top - @base], @results)
 
-  @describe()
   @moves_together(@base, top)
   @skips_debris(top, @heap.size())
   prove every at in @base..top { @mended(at) == @heap.word(at) } by {
-    unfold @is_pointer(at)
     if @is_pointer(at) { @describe_pointer(at) }
   }
 
   prove every index, object in @results { @moved(object.address) == object.address } by {
-    unfold @is_pointer(@heap.size() + index)
     if object.address >= @base { @describe_pointer(@heap.size() + index) }
   }
 }

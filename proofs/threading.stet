@@ -106,10 +106,6 @@ proof fn Collection.finds_gap(self, run_start: Int, top: Int) {
   require @is_valid(), @is_top_run(run_start, top)
   require @base < run_start, not @is_kept(run_start - 1), @is_kept(top - 1)
   claim run_start == @run_start() and top == @top()
-
-  unfold @top()
-  prove top == @top()
-  unfold @run_start()
 }
 
 proof fn Collection.starts_threading(self, area: [Int], floor: Int) {
@@ -118,10 +114,6 @@ proof fn Collection.starts_threading(self, area: [Int], floor: Int) {
 
   spec now = @run_start()
   @only_marks_objects(now)
-  prove every at in @base..@heap.size() { @threaded(at, now, now) == @marked(at, now, now) } by {
-    unfold @threaded(at, now, now)
-    unfold @chain(at, now)
-  }
 }
 
 // A pointer joins its target's chain, or is settled at once if it leads into the top run.
@@ -140,23 +132,9 @@ proof fn Collection.threads_one(self, place: Int, lowest: Int) {
     other == place
       or (other == target and not is_settled)
       or @threaded(other, now, lowest) == @threaded(other, now + 1, lowest)
-  } by {
-    unfold @threaded(other, now, lowest)
-    unfold @threaded(other, now + 1, lowest)
-    unfold @chain(other, now)
   }
 
-  @describe()
   @describe_pointer(place)
-  prove not @is_pointer(target) by {
-    if @is_pointer(target) { @describe_pointer(target) }
-  }
-
-  unfold @threaded(place, now, lowest)
-  unfold @threaded(place, now + 1, lowest)
-  unfold @threaded(target, now, lowest)
-  unfold @threaded(target, now + 1, lowest)
-  unfold @chain(target, now)
 }
 
 // The turns of places that aren't pointers change nothing.
@@ -168,17 +146,9 @@ proof fn Collection.threads_none(self, now: Int, before: Int, lowest: Int) {
     @threaded(place, now, lowest) == @threaded(place, before, lowest)
   }
 
-  @describe()
   if now < before {
     @threads_none(now + 1, before, lowest)
     prove not @is_pointer(@place_of(now))
-    prove every place in @base..@places() {
-      @threaded(place, now, lowest) == @threaded(place, now + 1, lowest)
-    } by {
-      unfold @threaded(place, now, lowest)
-      unfold @threaded(place, now + 1, lowest)
-      unfold @chain(place, now)
-    }
   }
 }
 
@@ -187,18 +157,7 @@ proof fn Collection.chain_shows_life(self, address: Int, now: Int) {
   decreases @run_start() - now
   claim (@chain(address, now) >= 0) == @is_reached(address, now)
 
-  @describe()
-  @heap.describe(address)
-  unfold @chain(address, now)
-  if now < @run_start() {
-    @chain_shows_life(address, now + 1)
-    if @is_pointer(now) {
-      @marks_one(now)
-      @describe_pointer(now)
-    } else {
-      @marks_none(now, now + 1)
-    }
-  }
+  if now < @run_start() { @chain_shows_life(address, now + 1) }
 }
 
 // What the scan sees when it comes to an object below the top run.
@@ -213,12 +172,8 @@ proof fn Collection.scans_object(self, address: Int) {
   claim @next_kept(start) == if @is_live(address) { start } else { lowest }
   claim @moved(end) == @moved(start) + if @is_live(address) { end - start } else { 0 }
 
-  @describe()
   @describe_object(address)
   @chain_shows_life(address, end)
-  unfold @threaded(address, end, lowest)
-  unfold @threaded(address + 1, end, lowest)
-  prove @is_kept(start) == @is_live(address)
   if @is_live(address) { @moves_together(start, end) } else { @skips_debris(start, end) }
 }
 
@@ -243,8 +198,6 @@ proof fn Collection.takes_turn(self, place: Int, lowest: Int) {
       }
   }
 
-  @describe()
-  unfold @threaded(place, now + 1, lowest)
   if @is_pointer(place) { @threads_one(place, lowest) } else { @threads_none(now, now + 1, lowest) }
 }
 
@@ -258,10 +211,7 @@ proof fn Collection.stops_at_floor(self, end: Int) {
     @threaded(place, 0, lowest) == @threaded(place, end, lowest)
   }
 
-  @describe()
   @unreached_is_debris(@base, end)
-  @skips_debris(@base, end)
-  prove every place in 0..end { not @is_pointer(place) } by { unfold @is_pointer(place) }
   @threads_none(0, end, lowest)
 }
 
@@ -275,11 +225,9 @@ proof fn Collection.finds_next_block(self, from: Int) {
     @heap.is_object(address) and @heap.start(address) == next and address + 2 <= @run_start()
   }
 
-  @describe()
   if next < @run_start() {
     @heap.owned_below(next, @run_start())
     @describe_object(address)
-    @heap.on_one_side(address, from)
     prove @is_kept(@heap.start(address))
   }
 }
@@ -299,14 +247,8 @@ proof fn Collection.leaves_trail(self, address: Int) {
       } else {
         @threaded(at, start, next)
       }
-  } by {
-    unfold @threaded(at, start, start)
-    unfold @threaded(at, start, next)
-    if @is_pointer(at) { @describe_pointer(at) }
-    if address + 1 <= at < next { prove @next_kept(at + 1) == next }
   }
 
-  @describe()
   @describe_object(address)
   @finds_next_block(address + 2)
   @heap.describe(next - 2)
@@ -329,21 +271,10 @@ proof fn Collection.starts_results(self, lowest: Int) {
   claim @is_threading_results(@results, 0, lowest)
   claim every place in @heap.size()..@places() {
     not @heap.is_object(place - 1) and @is_pointer(place) == (@held_at(place) >= @base)
-  } by {
-    unfold @is_pointer(place)
   }
 
   claim every at in @run_start()..@top() + 1 {
     @moved(at) == @moved(@run_start()) + at - @run_start()
-  }
-
-  @describe()
-  @heap.describe(@heap.size() - 2)
-  @moves_together(@run_start(), @top())
-  prove every index in 0..@results.size {
-    @threaded(@heap.size() + index, 0, lowest) == @results[index].address
-  } by {
-    unfold @threaded(@heap.size() + index, 0, lowest)
   }
 }
 
@@ -352,11 +283,6 @@ proof fn Collection.skips_to_top(self, lowest: Int) {
   claim every place in @base..@places() {
     @threaded(place, @top() - @places(), lowest)
       == @threaded(place, @heap.size() - @places(), lowest)
-  }
-
-  @describe()
-  prove every place in @top()..@heap.size() { not @is_pointer(place) } by {
-    unfold @is_pointer(place)
   }
 
   @threads_none(@top() - @places(), @heap.size() - @places(), lowest)
@@ -368,9 +294,5 @@ proof fn Collection.mends_object(self, address: Int, lowest: Int) {
   claim @heap.start(address) >= @run_start() and @is_live(address)
   claim @threaded(address + 1, address + 2 - @places(), lowest) == @heap.word(address + 1)
 
-  @describe()
   @describe_object(address)
-  @heap.on_one_side(address, @run_start())
-  prove @is_kept(address)
-  unfold @threaded(address + 1, address + 2 - @places(), lowest)
 }

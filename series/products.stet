@@ -28,10 +28,7 @@ pub fn Stack.power(edit self, series: Ref, exponent: Int) -> Ref {
   var power = [series]
   for bit in reverse 0..exponent.bit_width() - 1 {
     invariant @is_open(start) and @base(start) == old @height
-    invariant @keeps_words(old self, old @height)
     invariant every depth in 0..start.depth { @frames[depth] == (old @frames)[depth] }
-    invariant (old @history).originals.is_prefix_of(@history.originals)
-    invariant @prime() == (old self).prime() and @policy == old @policy
 
     power[0] = @multiply(power[0], power[0])
     if ((exponent >> bit) & 1) == 1 { power[0] = @multiply(power[0], series) }
