@@ -158,16 +158,17 @@ pub inline fn Stack.size(self, object: Ref) -> Size {
 
 // A number's value, which is from 0 up to the prime.
 pub inline fn Stack.value(self, number: Ref) -> Int {
-  claim @holds(number) and if @is_sound() { @original(number).values.get(0) == result }
+  claim @holds_kind(number, :number)
+  claim if @is_sound() { @original(number).values.get(0) == result }
 
   @payload(number, :number).of(@words)[0]
 }
 
 pub inline fn Stack.item(self, list: Ref, index: Size) -> Ref {
-  claim @holds(list)
-    and if @is_sound() {
-      @original(list).values.get(index) == result.stamp and @holds(result)
-    }
+  claim @holds_kind(list, :list)
+  claim if @is_sound() {
+    @original(list).values.get(index) == result.stamp and @holds(result)
+  }
 
   address = @payload(list, :list).of(@words)[index]
   Ref { address, stamp: @words[address] }
@@ -175,7 +176,8 @@ pub inline fn Stack.item(self, list: Ref, index: Size) -> Ref {
 
 // Borrows a series' coefficients, each of which is from 0 up to the prime.
 pub inline fn Stack.coefficients(self, series: Ref) -> [Int] {
-  claim @holds(series) and if @is_sound() { result == @original(series).values }
+  claim @holds_kind(series, :series)
+  claim if @is_sound() { result == @original(series).values }
 
   @payload(series, :series).of(@words)
 }
@@ -186,6 +188,8 @@ data Span { start: Int, size: Size }
 fn Span.of(self, words: [Int]) -> [Int] { words[@start..@start + @size] }
 
 inline fn Stack.payload(self, object: Ref, kind: Kind) -> Span {
+  claim @holds_kind(object, kind)
+
   shape = @shape(object)
   if not layout.is_kind(shape, kind) { panic("wrong kind: that Ref isn't to a {kind.name}") }
 
@@ -265,6 +269,11 @@ pub spec fn Stack.is_sound(self) -> Bool { @history.has_no_negative_coefficient(
 pub spec fn Stack.original(self, object: Ref) -> Original { @history.original(object.stamp) }
 
 pub spec fn Stack.holds(self, object: Ref) -> Bool { @heap().word(object.address) == object.stamp }
+
+// The Ref is good, and its object was made as one of this kind.
+pub spec fn Stack.holds_kind(self, object: Ref, kind: Kind) -> Bool {
+  @holds(object) and if @is_sound() { @original(object).kind == kind }
+}
 
 // The Ref is good, and is to a new object.
 pub spec fn Stack.has_added(self, before: Stack, object: Ref) -> Bool {

@@ -4,15 +4,21 @@
 part of onepass
 
 pub fn Stack.add(edit self, left: Ref, right: Ref) -> Ref {
+  claim (old self).holds_kind(left, :series) and (old self).holds_kind(right, :series)
+
   @combine(left, right, (field, a, b, edit out) => termwise.add(field, a, b, edit out))
 }
 
 pub fn Stack.subtract(edit self, left: Ref, right: Ref) -> Ref {
+  claim (old self).holds_kind(left, :series) and (old self).holds_kind(right, :series)
+
   @combine(left, right, (field, a, b, edit out) => termwise.subtract(field, a, b, edit out))
 }
 
 // Multiplies each coefficient by the factor.
 pub fn Stack.scale(edit self, series: Ref, factor: Int) -> Ref {
+  claim (old self).holds_kind(series, :series)
+
   residue = @field.reduce(factor)
   @derive(series, @size(series), (field, terms, edit out) => {
     termwise.share(edit out, (start, edit piece) => {
@@ -24,12 +30,15 @@ pub fn Stack.scale(edit self, series: Ref, factor: Int) -> Ref {
 // Keeps the first coefficients. It can't raise the precision, since the later ones are unknown.
 pub fn Stack.truncate(edit self, series: Ref, precision: Size) -> Ref {
   require precision <= @size(series)
+  claim (old self).holds_kind(series, :series)
 
   @derive(series, precision, (_, terms, edit out) => out.copy_from(terms[..precision]))
 }
 
 // Multiplies by q^places.
 pub fn Stack.shift(edit self, series: Ref, places: Size) -> Ref {
+  claim (old self).holds_kind(series, :series)
+
   @derive(series, @size(series) + places, (_, terms, edit out) => {
     out[..places].fill(0)
     out[places..].copy_from(terms)
@@ -39,6 +48,7 @@ pub fn Stack.shift(edit self, series: Ref, places: Size) -> Ref {
 // The operator V, which takes f(q) to f(q^step).
 pub fn Stack.dilate(edit self, series: Ref, step: Size) -> Ref {
   require step >= 1
+  claim (old self).holds_kind(series, :series)
 
   @derive(series, @size(series) * step, (_, terms, edit out) => {
     out.fill(0)
@@ -49,6 +59,7 @@ pub fn Stack.dilate(edit self, series: Ref, step: Size) -> Ref {
 // The operator U, whose nth coefficient is the one at n * step.
 pub fn Stack.decimate(edit self, series: Ref, step: Size) -> Ref {
   require step >= 1
+  claim (old self).holds_kind(series, :series)
 
   @derive(series, @size(series).ceil_div(step), (_, terms, edit out) => {
     for exponent in 0..out.size { out[exponent] = terms[exponent * step] }
@@ -57,6 +68,8 @@ pub fn Stack.decimate(edit self, series: Ref, step: Size) -> Ref {
 
 // The operator q d/dq, which multiplies each coefficient by its exponent.
 pub fn Stack.theta(edit self, series: Ref) -> Ref {
+  claim (old self).holds_kind(series, :series)
+
   @derive(series, @size(series), (field, terms, edit out) => {
     for exponent, term in terms { out[exponent] = field.multiply(term, field.reduce(exponent)) }
   })
@@ -80,6 +93,8 @@ inline fn Stack.combine(
   right: Ref,
   fill: pure fn(Field, [Int], [Int], edit [Int]),
 ) -> Ref {
+  claim (old self).holds_kind(left, :series) and (old self).holds_kind(right, :series)
+
   (a, b) = (@payload(left, :series), @payload(right, :series))
   @push(min(a.size, b.size), (field, older, edit out) => {
     termwise.share(edit out, (start, edit piece) => {

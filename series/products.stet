@@ -12,6 +12,8 @@ pub NotInvertible is Shown {
 
 // The product has the lower of the two precisions.
 pub fn Stack.multiply(edit self, left: Ref, right: Ref) -> Ref {
+  claim (old self).holds_kind(left, :series) and (old self).holds_kind(right, :series)
+
   (a, b) = (@payload(left, :series), @payload(right, :series))
   @push_product(min(a.size, b.size), (edit multiplier, older, edit out) => {
     multiplier.multiply(a.of(older), b.of(older), edit out)
@@ -40,6 +42,8 @@ pub fn Stack.power(edit self, series: Ref, exponent: Int) -> Ref {
 
 // Returns 1 / series, to the same precision.
 pub fn Stack.inverse(edit self, series: Ref) -> Ref fails NotInvertible {
+  claim (old self).holds_kind(series, :series)
+
   if not @is_invertible(series) { fail NotInvertible {} }
 
   terms = @payload(series, :series)
@@ -50,6 +54,9 @@ pub fn Stack.inverse(edit self, series: Ref) -> Ref fails NotInvertible {
 
 // The quotient has the lower of the two precisions.
 pub fn Stack.divide(edit self, dividend: Ref, divisor: Ref) -> Ref fails NotInvertible {
+  claim (old self).holds_kind(divisor, :series)
+  claim if succeeds { (old self).holds(dividend) }
+
   // Failing later would leave a mark open.
   if not @is_invertible(divisor) { fail NotInvertible {} }
 
