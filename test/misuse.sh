@@ -6,17 +6,35 @@ folder=$(mktemp -d)
 trap 'rm -r "$folder"' EXIT
 stet build tests/misuse/main.stet -o "$folder/misuse"
 
+# Takes the program's three arguments, and what the panic has to say.
 expect_panic() {
-  if "$folder/misuse" "$1" 2>"$folder/log"; then
-    echo "$1 wasn't stopped"
+  if "$folder/misuse" "$1" "$2" "$3" 2>"$folder/log"; then
+    echo "$1 $2 $3 wasn't stopped"
     exit 1
   fi
 
-  cat "$folder/log"
-  grep -q "$2" "$folder/log"
+  if ! grep -q "$4" "$folder/log"; then
+    echo "$1 $2 $3 was stopped for another reason: $(cat "$folder/log")"
+    exit 1
+  fi
 }
 
-"$folder/misuse" no-mistake
-for use in read store multiply keep; do expect_panic "$use-stale" "stale Ref"; done
-expect_panic closed-mark is_open
-expect_panic wrong-kind "wrong kind"
+ref_calls=$("$folder/misuse" calls ref)
+kind_calls=$("$folder/misuse" calls kind)
+mark_calls=$("$folder/misuse" calls mark)
+
+for call in ${ref_calls:?}; do
+  "$folder/misuse" ref "$call" none
+  expect_panic ref "$call" stale "stale Ref"
+done
+
+for call in ${kind_calls:?}; do
+  if [ "$call" = power ]; then reason="require @kind"; else reason="wrong kind"; fi
+  expect_panic ref "$call" next-kind "$reason"
+  expect_panic ref "$call" previous-kind "$reason"
+done
+
+for call in ${mark_calls:?}; do
+  "$folder/misuse" mark "$call" none
+  expect_panic mark "$call" closed is_open
+done

@@ -1,24 +1,148 @@
-// Makes the mistake that its argument names, if any. test/misuse.sh runs it.
+// Makes one call, with the mistake that its arguments name. test/misuse.sh runs it.
+//
+//     misuse ref CALL MISTAKE
+//     misuse mark CALL MISTAKE
+//     misuse calls ref | mark | kind    lists the calls that take a Ref, a mark, or only one kind
 
-import onepass { Stack }
+import onepass { Kind, Mark, Policy, Ref, Stack }
+
+// Each way of giving the stack a Ref, with the kind that it has to be.
+table RefCall    | needs: Kind? {
+  kind           | none
+  size           | none
+  list           | none
+  collect        | none
+  collect_if_due | none
+  finish         | none
+  finish_all     | none
+  value          | :number
+  item           | :list
+  coefficients   | :series
+  add_to         | :series
+  add            | :series
+  subtract_from  | :series
+  subtract       | :series
+  multiply       | :series
+  multiply_by    | :series
+  divide         | :series
+  divide_by      | :series
+  scale          | :series
+  power          | :series
+  inverse        | :series
+  truncate       | :series
+  shift          | :series
+  dilate         | :series
+  decimate       | :series
+  theta          | :series
+}
+
+type MarkCall = collect | collect_if_due | finish | finish_all | discard
+
+// A stack with a series, and then a mark.
+data Scene { stack: Stack, older: Ref, start: Mark }
+
+fn Scene.new(prime: Int) -> Scene {
+  var stack = Stack.new(prime, Policy { min_words: 0 })
+  older = stack.series([1])
+  start = stack.mark()
+  Scene { stack, older, start }
+}
+
+// The kinds all take the same room, so a call that skipped a check would find something to read.
+fn Scene.make(edit self, kind: Kind) -> Ref {
+  match kind {
+    :number => @stack.number(1)
+    :list => @stack.list([@older])
+    :series => @stack.series([1])
+  }
+}
+
+fn Scene.ref_for(edit self, kind: Kind, mistake: Str) -> Ref {
+  match mistake {
+    "none" => @make(kind)
+    "stale" => {
+      inner = @stack.mark()
+      forgotten = @make(kind)
+      @stack.discard(inner)
+      _ = @make(kind)
+      forgotten
+    }
+    "next-kind" => @make(Kind.all[(Int(kind) + 1) % 3])
+    "previous-kind" => @make(Kind.all[(Int(kind) + 2) % 3])
+    else => panic("no such mistake")
+  }
+}
+
+fn Scene.mark_for(edit self, mistake: Str) -> Mark {
+  match mistake {
+    "none" => @start
+    "closed" => {
+      _ = @stack.finish(@start, @older)
+      _ = @stack.mark()
+      @start
+    }
+    else => panic("no such mistake")
+  }
+}
+
+fn Scene.pass_ref(edit self, call: RefCall, object: Ref) {
+  match call {
+    :kind => _ = @stack.kind(object)
+    :size => _ = @stack.size(object)
+    :list => _ = @stack.list([@older, object])
+    :collect => @end(:collect, @start, object)
+    :collect_if_due => @end(:collect_if_due, @start, object)
+    :finish => @end(:finish, @start, object)
+    :finish_all => @end(:finish_all, @start, object)
+    :value => _ = @stack.value(object)
+    :item => _ = @stack.item(object, 0)
+    :coefficients => _ = @stack.coefficients(object)
+    :add_to => _ = @stack.add(object, @older)
+    :add => _ = @stack.add(@older, object)
+    :subtract_from => _ = @stack.subtract(object, @older)
+    :subtract => _ = @stack.subtract(@older, object)
+    :multiply => _ = @stack.multiply(object, @older)
+    :multiply_by => _ = @stack.multiply(@older, object)
+    :divide => _ = @stack.divide(object, @older)
+    :divide_by => _ = @stack.divide(@older, object)
+    :scale => _ = @stack.scale(object, 2)
+    :power => _ = @stack.power(object, 1)
+    :inverse => _ = @stack.inverse(object)
+    :truncate => _ = @stack.truncate(object, 1)
+    :shift => _ = @stack.shift(object, 1)
+    :dilate => _ = @stack.dilate(object, 2)
+    :decimate => _ = @stack.decimate(object, 2)
+    :theta => _ = @stack.theta(object)
+  }
+}
+
+fn Scene.end(edit self, call: MarkCall, start: Mark, answer: Ref) {
+  var results = [@older, answer]
+  match call {
+    :collect => @stack.collect(start, edit results)
+    :collect_if_due => _ = @stack.collect_if_due(start, edit results)
+    :finish => _ = @stack.finish(start, answer)
+    :finish_all => @stack.finish_all(start, edit results)
+    :discard => @stack.discard(start)
+  }
+}
 
 fn main() {
-  var stack = Stack.new(101)
-  outer = stack.mark()
-  forgotten = stack.series([1, 2])
-  inner = stack.mark()
-  var kept = [stack.series([3, 4])]
-  stack.collect(outer, edit kept)
-
-  // The compiler would refuse a call whose mark is sure to be closed.
-  mistake = Env.args()[0].utf8_lossy()
-  start = if mistake == "closed-mark" { inner } else { outer }
-  match mistake {
-    "read-stale" => _ = stack.coefficients(forgotten)
-    "store-stale" => _ = stack.list([forgotten])
-    "multiply-stale" => _ = stack.multiply(kept[0], forgotten)
-    "keep-stale" => _ = stack.finish(outer, forgotten)
-    "wrong-kind" => _ = stack.item(kept[0], 0)
-    else => _ = stack.finish(start, stack.multiply(kept[0], kept[0]))
+  var scene = Scene.new(101)
+  match Env.args().map(argument => argument.utf8_lossy()) {
+    ["calls", "ref"] => for call in RefCall.all { Console.print(call.name) }
+    ["calls", "mark"] => for call in MarkCall.all { Console.print(call.name) }
+    ["calls", "kind"] => for call in RefCall.all {
+      if call.needs is not none { Console.print(call.name) }
+    }
+    ["ref", name, mistake] => {
+      call = RefCall.from_name(name) else panic("no such call")
+      scene.pass_ref(call, scene.ref_for(call.needs else :series, mistake))
+    }
+    ["mark", name, mistake] => {
+      call = MarkCall.from_name(name) else panic("no such call")
+      scene.end(call, scene.mark_for(mistake), scene.older)
+    }
+    else => panic("no such arguments")
   }
 }
