@@ -74,8 +74,9 @@ The proofs are about calls that return. `stet prove --list-claims` lists the cla
 
 Proved:
 - **Nothing below the starting point is moved or changed** by collecting, finishing or discarding. Making an object or doing arithmetic changes nothing that was already on the stack.
-- **`collect_if_due` collects exactly when** the area isn't empty, has at least `min_words`, and has grown by the factor from the size recorded for its mark. Otherwise it changes nothing. That record starts at 0, each collection from that mark sets it to the size that it left, and no other call changes it.
-- **Reading a stale Ref, or putting one in a list, never returns.**
+- **`collect_if_due` collects exactly when** the area isn't empty, has at least `min_words`, and has grown by the factor from the size recorded for its mark. Otherwise it changes nothing. That record starts at 0, each collection from that mark sets it to the size that it left, and no other call changes it. The factor and `min_words` are always those given to `Stack.new`.
+- **A closed mark never opens again.**
+- **Reading a stale Ref, putting one in a list or doing arithmetic on one never gives an answer.**
 
 Proved, provided that the arithmetic has never given a negative coefficient, which is only tested:
 - **A good Ref reads what its object was made with,** however many collections there have been, and so never another object's data. That covers its kind, its size, a number's value, a series' coefficients and which objects a list's items are.
@@ -93,7 +94,7 @@ Only tested:
 - **The rest of the arithmetic,** including the coefficients that `series` and `series_by` store. Rounding a float to an Int, multiplying by a scalar, and reducing and multiplying in floats have `tested claim`s, which the tests try on a sample of their calls. The bounds for whole products and transforms are argued in comments, and tested at their limits. The answers are compared with plain sums for primes of every width, and at a million terms with products' values at a point and with Ramanujan's congruences.
 - **Nothing below the starting point is read.** The collector is only given the slice above it. A test fills the rest with nonsense, and ends random areas in each of the five ways.
 - **The answers don't depend on the number of cores.** test/cores.sh compares 1, 2, 3, 4 and 7.
-- **Valid calls succeed, and a closed mark stays closed.** Random nested routines are compared with a plain model.
+- **Valid calls succeed.** Random nested routines are compared with a plain model.
 
 Checked by the compiler, and not proved: that collecting, finishing and discarding allocate no memory. It checks this package's own native build, and not an importer's program or JavaScript. Nothing checks that there's just one scan and one slide, other than reading memory/compaction.stet.
 

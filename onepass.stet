@@ -60,6 +60,13 @@ pub type Stack {
   claim if @is_sound() {
     every frame in @frames { @heap().is_boundary(frame.base) }
   }
+  claim every frame in @frames { frame.serial <= @marks_made }
+  // A mark that has been closed never opens again.
+  claim every method {
+    @marks_made >= old @marks_made and every start: Mark {
+      if (old self).is_closed(start) { @is_closed(start) }
+    }
+  }
   // What an object was made with is never rewritten.
   claim every method { (old @history).originals.is_prefix_of(@history.originals) }
   // No call changes the prime or the policy.
@@ -78,6 +85,7 @@ pub NotPrime is Shown {
 // Makes an empty stack, whose numbers and coefficients are taken modulo the prime.
 pub fn Stack.new(prime: Int, policy: Policy = Policy {}) -> Stack fails NotPrime {
   claim if succeeds { result.is_sound() and result.height == 0 }
+  claim if succeeds { result.prime() == prime and result.policy == policy }
 
   field = Field.modulo(prime) else fail NotPrime { modulus: prime }
   Stack { field, multiplier: Multiplier.new(field), policy }

@@ -85,7 +85,10 @@ pub fn Stack.collect_if_due(edit self, start: Mark, edit results: [Ref]) -> Bool
 
   claim result == (has_grown and size > 0 and size >= old @policy.min_words)
   claim if result { @has_collected(old self, start, old results, results) }
-  claim if result { @last_kept(start) == @height - @base(start) }
+  claim if result {
+    @last_kept(start) == @height - @base(start) and @frames.size == start.depth + 1
+  }
+
   claim if not result { identical(self, old self) and results == old results }
   claim @keeps_below(old self, start)
   claim @is_open(start) and @base(start) == (old self).base(start)
@@ -132,6 +135,11 @@ pub fn Stack.discard(edit self, start: Mark) {
   @height = @frames[start.depth].base
   @frames.truncate(start.depth)
   proof if @is_sound() { discards_newest(@history, before, @heap()) }
+}
+
+// The mark was made earlier, and is no longer open.
+pub spec fn Stack.is_closed(self, start: Mark) -> Bool {
+  start.serial <= @marks_made and not @is_open(start)
 }
 
 // The stack's height when an open mark was made.
