@@ -10,6 +10,7 @@ part proofs/history
 part proofs/liveness
 part proofs/marking
 part proofs/outcome
+part proofs/primes
 part proofs/safety
 part proofs/sliding
 part proofs/threading

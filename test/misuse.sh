@@ -26,6 +26,8 @@ mark_calls=$("$folder/misuse" calls mark)
 for call in ${ref_calls:?}; do
   "$folder/misuse" ref "$call" none
   expect_panic ref "$call" stale "stale Ref"
+  expect_panic ref "$call" other-prime "wrong stack"
+  expect_panic ref "$call" other-prime-older "wrong stack"
 done
 
 for call in ${kind_calls:?}; do
@@ -37,4 +39,5 @@ done
 for call in ${mark_calls:?}; do
   "$folder/misuse" mark "$call" none
   expect_panic mark "$call" closed is_open
+  expect_panic mark "$call" other-prime is_open
 done

@@ -67,6 +67,12 @@ fn Scene.ref_for(edit self, kind: Kind, mistake: Str) -> Ref {
       _ = @make(kind)
       forgotten
     }
+    "other-prime" => {
+      var other = Scene.new(103)
+      _ = @make(kind)
+      other.make(kind)
+    }
+    "other-prime-older" => Scene.new(103).older
     "next-kind" => @make(Kind.all[(Int(kind) + 1) % 3])
     "previous-kind" => @make(Kind.all[(Int(kind) + 2) % 3])
     else => panic("no such mistake")
@@ -76,6 +82,7 @@ fn Scene.ref_for(edit self, kind: Kind, mistake: Str) -> Ref {
 fn Scene.mark_for(edit self, mistake: Str) -> Mark {
   match mistake {
     "none" => @start
+    "other-prime" => Scene.new(103).start
     "closed" => {
       _ = @stack.finish(@start, @older)
       _ = @stack.mark()
