@@ -10,13 +10,13 @@
 3. Shared parts stay shared, and separate objects stay separate.
 4. A collection frees all the rest, in one downward scan and one slide, with no marking stack or other memory.
 5. An automatic collection runs only after my area has grown by my factor since its last collection.
-6. A reference that I forgot to keep never gives me some other object's data.
+6. A reference that I forgot to keep never gives me some other object's data. Nor does one for another prime.
 7. Every coefficient that the arithmetic gives me is exact, whatever the prime and the length.
 
 ## Other rules
 - Collecting, finishing or discarding a mark closes every later mark. So a routine that fails without closing its own is cleaned up by its caller's next collection.
 - A mark that has never been collected counts as having kept nothing, so its first automatic collection waits only for `min_words`. An explicit `collect` counts as its last collection too.
-- A result that's older than the starting point is handed back as it is, unchecked, since checking would read it.
+- A result that's older than the starting point is handed back as it is, even if it's stale, since checking that would read it. `collect_if_due` doesn't check its results at all unless it collects.
 - Kept objects keep their order, and a Ref stays good if its object didn't have to move.
 - A product's precision isn't raised when a factor starts with zeros. There are no negative exponents, so dividing by a series with no constant term fails, even if the quotient would be a power series.
 - The first power of a series is that same object, and not a copy.

@@ -47,7 +47,8 @@ demo/main.stet works out Ramanujan's Δ in two ways: `stet build demo/main.stet 
 | End a routine, and close its mark | `finish(start, answer)`, `finish_all(start, edit results)`, `discard(start)` |
 | See how much is used, in 8-byte words | The fields `height` and `peak_height`. An object takes its `size` plus two. |
 
-- **Name all that you still need as a result.** A collection updates those Refs. Any other Ref to an object above the starting point may go stale, and using a stale Ref panics. `has(ref)` asks first. Refs and marks are only for the stack that made them, which isn't checked.
+- **Name all that you still need as a result.** A collection updates those Refs. Any other Ref to an object above the starting point may go stale, and using a stale Ref panics. `has(ref)` asks first.
+- **Refs and marks are only for the stack that made them.** A stack for another prime panics if it's given one. Two stacks for the same prime can't tell theirs apart, and may read the wrong object. That includes a copy of a Stack, which Stet makes without a warning if you store one and go on using it. So pass it with `edit`.
 - **A series has a precision,** which is how many coefficients it has. The later ones are unknown, and not zero, so pad a polynomial with zeros. A sum, product or quotient has the lower of its operands' precisions.
 - **By default a collection is due** once the area is twice the size that the last one left it, and at least 32,768 words. To choose, write `Stack.new(prime, Policy { growth_factor: 1.5, min_words: 0 })`.
 
@@ -76,7 +77,8 @@ Proved:
 - **Nothing below the starting point is moved or changed** by collecting, finishing or discarding. Making an object or doing arithmetic changes nothing that was already on the stack.
 - **`collect_if_due` collects exactly when** the area isn't empty, has at least `min_words`, and has grown by the factor from the size recorded for its mark. Otherwise it changes nothing. That record starts at 0, each collection from that mark sets it to the size that it left, and no other call changes it. The factor and `min_words` are always those given to `Stack.new`.
 - **A closed mark never opens again.**
-- **Reading a stale Ref, putting one in a list or doing arithmetic on one never gives an answer.**
+- **No Ref is good, and no mark is open, on two stacks with different primes.**
+- **A Ref that's stale or for another prime never gives an answer,** whether it's read, put in a list or used in arithmetic.
 
 Proved, provided that the arithmetic has never given a negative coefficient, which is only tested:
 - **A good Ref reads what its object was made with,** however many collections there have been, and so never another object's data. That covers its kind, its size, a number's value, a series' coefficients and which objects a list's items are.
@@ -98,4 +100,4 @@ Only tested:
 
 Checked by the compiler, and not proved: that collecting, finishing and discarding allocate no memory. It checks this package's own native build, and not an importer's program or JavaScript. Nothing checks that there's just one scan and one slide, other than reading memory/compaction.stet.
 
-Checked at run time: that a Ref that's read, or a result above the starting point, is good, that an object is of the right kind, and that a mark is open.
+Checked at run time: that a Ref is for this prime, that one that's read or is a collection's result above the starting point is good, that an object is of the right kind, and that a mark is open. test/misuse.sh makes each mistake on each call.

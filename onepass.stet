@@ -31,9 +31,9 @@ pub type Policy = policies.Policy
 pub type Factor = policies.Factor
 pub type Original = history.Original  // Only claims use this.
 
-// Refers to an object. Two Refs are equal if they're to the same object. Nothing ties a Ref to its
-// stack, so use it only with the one that it came from.
-pub type Ref { address: Int, stamp: Stamp }
+// Refers to an object. Two Refs are equal if they're to the same object. A stack for another prime
+// refuses it, but one for the same prime can't tell, so use it only with the one that it came from.
+pub type Ref { address: Int, stamp: Stamp, prime: Int }
 
 type Stamp = Int where least_stamp <= it < 0
 
@@ -112,15 +112,18 @@ pub inline fn Stack.list(edit self, items: [Ref]) -> Ref {
   claim @original(result) == Original { kind: :list, values: items.map(item => item.stamp) }
 
   (start, address) = (@height, @make_room(items.size))
-  point_at(items, @words[..start], edit @words[start..address])
+  point_at(items, @prime(), @words[..start], edit @words[start..address])
   @seal(:list, items.size)
 }
 
-inline fn point_at(items: [Ref], older: [Int], edit payload: [Int]) {
+inline fn point_at(items: [Ref], prime: Int, older: [Int], edit payload: [Int]) {
   proved require payload.size == items.size
-  claim every at, item in items { payload[at] == item.address and holds(older, item) }
+  claim every at, item in items {
+    payload[at] == item.address and item.prime == prime and holds(older, item)
+  }
 
   for at, item in items {
+    check_prime(prime, item)
     check(older, item)
     payload[at] = item.address
   }
@@ -149,7 +152,7 @@ pub fn Stack.series_by(edit self, precision: Size, coefficient: fn(Int) -> Int) 
 pub fn Stack.has(self, object: Ref) -> Bool {
   claim result == @holds(object)
 
-  holds(@words[..@height], object)
+  object.prime == @prime() and holds(@words[..@height], object)
 }
 
 pub inline fn Stack.kind(self, object: Ref) -> Kind {
@@ -180,7 +183,7 @@ pub inline fn Stack.item(self, list: Ref, index: Size) -> Ref {
   }
 
   address = @payload(list, :list).of(@words)[index]
-  Ref { address, stamp: @words[address] }
+  Ref { address, stamp: @words[address], prime: @prime() }
 }
 
 // Borrows a series' coefficients, each of which is from 0 up to the prime.
@@ -207,6 +210,7 @@ inline fn Stack.payload(self, object: Ref, kind: Kind) -> Span {
 }
 
 inline fn Stack.shape(self, object: Ref) -> Int {
+  check_prime(@prime(), object)
   check(@words[..@height], object)
 
   // Only stamps are negative, so a Ref that passes is at its own object, which is as it was made.
@@ -216,6 +220,11 @@ inline fn Stack.shape(self, object: Ref) -> Int {
 
 inline fn holds(words: [Int], object: Ref) -> Bool {
   object.address < words.size and words[object.address] == object.stamp
+}
+
+// Every stack counts its stamps from -1, so `check` alone would often pass another stack's Ref.
+inline fn check_prime(prime: Int, object: Ref) {
+  if object.prime != prime { panic("wrong stack: that Ref is for another prime") }
 }
 
 inline fn check(words: [Int], object: Ref) {
@@ -263,7 +272,7 @@ inline fn Stack.seal(edit self, kind: Kind, size: Size) -> Ref {
   @words[address + 1] = layout.shape(kind, size)
   @height = address + trailer_size
   @peak_height = max(@peak_height, @height)
-  object = Ref { address, stamp: @last_stamp }
+  object = Ref { address, stamp: @last_stamp, prime: @prime() }
   proof if @history.has_no_negative_coefficient() {
     adds_object(earlier, before, original, Heap { words: @words[..@height] })
   }
@@ -277,7 +286,9 @@ pub spec fn Stack.is_sound(self) -> Bool { @history.has_no_negative_coefficient(
 // What an object was made with. It stays the same after the object has been moved or freed.
 pub spec fn Stack.original(self, object: Ref) -> Original { @history.original(object.stamp) }
 
-pub spec fn Stack.holds(self, object: Ref) -> Bool { @heap().word(object.address) == object.stamp }
+pub spec fn Stack.holds(self, object: Ref) -> Bool {
+  object.prime == @prime() and @heap().word(object.address) == object.stamp
+}
 
 // The Ref is good, and its object was made as one of this kind.
 pub spec fn Stack.holds_kind(self, object: Ref, kind: Kind) -> Bool {

@@ -65,7 +65,7 @@ spec fn Collection.gives(self, area: [Int], results: [Ref]) -> Bool {
     and @has_moved(area, @heap.size())
     and results.size == @results.size
     and every index, object in results {
-      object.address == @moved(@results[index].address) and object.stamp == @results[index].stamp
+      object == Ref { ..@results[index], address: @moved(@results[index].address) }
     }
 }
 

@@ -3,7 +3,7 @@
 part of onepass
 
 // A starting point. It's open until it's finished, or an earlier one is collected or finished.
-pub type Mark { depth: Size, serial: Int }
+pub type Mark { depth: Size, serial: Int, prime: Int }
 
 // What the stack knows of an open mark.
 data Frame {
@@ -21,11 +21,13 @@ pub inline fn Stack.mark(edit self) -> Mark {
 
   @marks_made += 1
   @frames.push(Frame { serial: @marks_made, base: @height })
-  Mark { depth: @frames.size - 1, serial: @marks_made }
+  Mark { depth: @frames.size - 1, serial: @marks_made, prime: @prime() }
 }
 
 pub fn Stack.is_open(self, start: Mark) -> Bool {
-  start.depth < @frames.size and @frames[start.depth].serial == start.serial
+  start.prime == @prime()
+    and start.depth < @frames.size
+    and @frames[start.depth].serial == start.serial
 }
 
 // Frees all in the area that the results don't lead to, and slides the rest down. The results are
@@ -55,9 +57,12 @@ inline fn Stack.collect_area(edit self, start: Mark, edit results: [Ref]) {
 
   base = @frames[start.depth].base
   for object in results {
-    // An older result isn't checked, since that would read below the starting point.
+    check_prime(@prime(), object)
+
+    // Whether an older result is stale isn't checked, since that would read below the starting
+    // point.
     if object.address < base { continue }
-    check(@words[base..@height], Ref { address: object.address - base, stamp: object.stamp })
+    check(@words[base..@height], Ref { ..object, address: object.address - base })
   }
 
   plan: Plan = proof_only(@collection(start, results))
@@ -177,6 +182,7 @@ pub spec fn Stack.has_collected(
 ) -> Bool {
   plan = before.collection(start, given)
   @history == before.history
+    and (every object in given { object.prime == @prime() })
     and if before.is_sound() {
       plan.leaves(@heap())
         and has_no_debris(@heap(), plan.base, results)

@@ -2,7 +2,7 @@
 
 part of onepass
 
-// Every call that takes a Ref or a mark claims that it's good or open, or requires that.
+// This rules it out, since no call answers for a Ref that isn't good or a mark that isn't open.
 pub proof fn Stack.shares_nothing_with(self, other: Stack, object: Ref, start: Mark) {
   require @prime() != other.prime()
   claim not (@holds(object) and other.holds(object))

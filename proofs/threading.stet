@@ -262,8 +262,9 @@ spec fn Collection.is_threading_results(self, results: [Ref], now: Int, lowest: 
 }
 
 spec fn Collection.has_stamps(self, results: [Ref]) -> Bool {
-  results.size == @results.size
-    and every index, object in results { object.stamp == @results[index].stamp }
+  results.size == @results.size and every index, object in results {
+    object.stamp == @results[index].stamp and object.prime == @results[index].prime
+  }
 }
 
 proof fn Collection.starts_results(self, lowest: Int) {

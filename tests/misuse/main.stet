@@ -72,7 +72,11 @@ fn Scene.ref_for(edit self, kind: Kind, mistake: Str) -> Ref {
       _ = @make(kind)
       other.make(kind)
     }
-    "other-prime-older" => Scene.new(103).older
+    "other-prime-older" => {
+      // `collect_if_due` only looks at its results if there's something to collect.
+      _ = @make(kind)
+      Scene.new(103).older
+    }
     "next-kind" => @make(Kind.all[(Int(kind) + 1) % 3])
     "previous-kind" => @make(Kind.all[(Int(kind) + 2) % 3])
     else => panic("no such mistake")
