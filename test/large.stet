@@ -1,11 +1,15 @@
 // Checks the built package at full size, against answers that don't come from it.
 
-import onepass { Stack }
+import onepass { Ref, Stack }
 import random
 
 const primes = [
   691, 65_537, 998_244_353, 1_000_000_007, 2_305_843_009_213_693_951, 9_223_372_036_854_775_783,
 ]
+
+// These have the roots for a transform of their own. The first two only have enough for short ones,
+// the third is also a helper, and the last two are on either side of what the floats can hold.
+const primes_with_roots = [257, 12_289, (1018 << 38) + 1, 281_474_976_317_441, 281_474_978_414_593]
 
 fn times(a: Int, b: Int, prime: Int) -> Int { Int(i128(a) * b % prime) }
 fn plus(a: Int, b: Int, prime: Int) -> Int { Int((i128(a) + b) % prime) }
@@ -34,13 +38,8 @@ fn any_term(edit rng: random.Rng, prime: Int, terms: Terms) -> Int {
 }
 
 // A truncated product's value at a point takes linear time, and depends on every coefficient.
-fn check_product(prime: Int, precision: Size, left_terms: Terms, right_terms: Terms) {
-  var stack = Stack.new(prime), rng = random.new(1)
-  left = stack.series_by(precision, _ => any_term(edit rng, prime, left_terms))
-  right = stack.series_by(precision, _ => any_term(edit rng, prime, right_terms))
-  product = stack.multiply(left, right)
-
-  point = 2 + rng.below(prime - 2)
+fn is_product(stack: Stack, left: Ref, right: Ref, product: Ref, point: Int) -> Bool {
+  (prime, precision) = (stack.prime(), stack.size(left))
   a = terms_at(stack.coefficients(left), point, prime)
   b = terms_at(stack.coefficients(right), point, prime)
   var actual = 0, expected = 0, b_so_far = 0
@@ -50,7 +49,36 @@ fn check_product(prime: Int, precision: Size, left_terms: Terms, right_terms: Te
     expected = plus(expected, times(a[precision - 1 - exponent], b_so_far, prime), prime)
   }
 
-  if stack.size(product) != precision or actual != expected { panic("a long product is wrong") }
+  are_residues = [left, right, product].all(series => {
+    stack.coefficients(series).all(term => 0 <= term < prime)
+  })
+
+  stack.size(right) == precision
+    and stack.size(product) == precision
+    and actual == expected
+    and are_residues
+}
+
+fn check_product(prime: Int, precision: Size, left_terms: Terms, right_terms: Terms) {
+  var stack = Stack.new(prime), rng = random.new(1)
+  left = stack.series_by(precision, _ => any_term(edit rng, prime, left_terms))
+  right = stack.series_by(precision, _ => any_term(edit rng, prime, right_terms))
+  product = stack.multiply(left, right)
+  if not is_product(stack, left, right, product, 2 + rng.below(prime - 2)) {
+    panic("a long product is wrong")
+  }
+}
+
+// Newton's method takes products of every size on the way up, all with one stack's tables.
+fn check_quotient(prime: Int, precision: Size, terms: Terms) {
+  var stack = Stack.new(prime), rng = random.new(1)
+  dividend = stack.series_by(precision, _ => any_term(edit rng, prime, terms))
+  divisor =
+    stack.series_by(precision, at => if at == 0 { 2 } else { any_term(edit rng, prime, terms) })
+  quotient = stack.divide(dividend, divisor)
+  if not is_product(stack, divisor, quotient, dividend, 2 + rng.below(prime - 2)) {
+    panic("a long quotient is wrong")
+  }
 }
 
 // Euler's series ∏ (1 - q^n), by the pentagonal number theorem.
@@ -113,6 +141,14 @@ fn main() {
     for precision in [50_000, 1_000_000] {
       check_product(prime, precision, :uniform, :uniform)
       check_product(prime, precision, :near_half, :near_half)
+    }
+  }
+
+  for prime in primes.list() + primes_with_roots.list() {
+    for precision in [1025, 24_576, 70_001] {
+      check_product(prime, precision, :near_half, :near_half)
+      check_quotient(prime, precision, :uniform)
+      check_quotient(prime, precision, :near_half)
     }
   }
 
