@@ -3,12 +3,14 @@
 ## Open questions
 - SPEC.md doesn't say what a "number" is. Here it's a residue modulo the stack's prime, as a coefficient is, and not an integer of any size.
 - It doesn't say how large the prime may be. Here it's any prime that fits an Int, so that a coefficient takes one word.
+- Should two stacks for the same prime refuse each other's Refs and marks? Here they can't tell them apart, so a mix-up may silently read the wrong object or free the wrong area. A random id for each stack would catch it, but every importer would have to grant `may use Random`.
+- Should a Stack be copyable? Here it is, as most Stet values are, and storing one that's still in use copies it with no warning. A Ref that one copy makes later may then read a different object in the other. Declaring Stack a `unique type` would make that a compile error, but would also rule out deliberate snapshots.
 
 ## Rules that must always hold
 1. Nothing below my starting point is read or moved.
 2. My results, and all that they point at, come through a collection with every coefficient unchanged.
 3. Shared parts stay shared, and separate objects stay separate.
-4. A collection frees all the rest, in one downward scan and one slide, with no marking stack or other memory.
+4. A collection frees all the rest. It finds what's live in one downward scan, and moves it in one slide, with no marking stack or other memory.
 5. An automatic collection runs only after my area has grown by my factor since its last collection.
 6. A reference that I forgot to keep never gives me some other object's data. Nor does one for another prime.
 7. Every coefficient that the arithmetic gives me is exact, whatever the prime and the length.

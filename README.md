@@ -71,14 +71,14 @@ bench/session.stet is a reading group's working session, run modulo each of 691,
 
 ## What's proved, and what's tested
 
-The proofs are about calls that return. `stet prove --list-claims` lists the claims, memory/collection.stet says what a collection has to do, and proofs/ has the arguments.
+The proofs are about calls that return, and take each Ref and mark to be from the stack that's given it or from one for another prime. `stet prove --list-claims` lists the claims, memory/collection.stet says what a collection has to do, and proofs/ has the arguments.
 
 Proved:
 - **Nothing below the starting point is moved or changed** by collecting, finishing or discarding. Making an object or doing arithmetic changes nothing that was already on the stack.
 - **`collect_if_due` collects exactly when** the area isn't empty, has at least `min_words`, and has grown by the factor from the size recorded for its mark. Otherwise it changes nothing. That record starts at 0, each collection from that mark sets it to the size that it left, and no other call changes it. The factor and `min_words` are always those given to `Stack.new`.
 - **A closed mark never opens again.**
 - **No Ref is good, and no mark is open, on two stacks with different primes.**
-- **A Ref that's stale or for another prime never gives an answer,** whether it's read, put in a list or used in arithmetic.
+- **A Ref that `has` rejects never gives an answer,** whether it's read, put in a list or used in arithmetic.
 
 Proved, provided that the arithmetic has never given a negative coefficient, which is only tested:
 - **A good Ref reads what its object was made with,** however many collections there have been, and so never another object's data. That covers its kind, its size, a number's value, a series' coefficients and which objects a list's items are.
@@ -98,6 +98,8 @@ Only tested:
 - **The answers don't depend on the number of cores.** test/cores.sh compares 1, 2, 3, 4 and 7.
 - **Valid calls succeed.** Random nested routines are compared with a plain model.
 
-Checked by the compiler, and not proved: that collecting, finishing and discarding allocate no memory. It checks this package's own native build, and not an importer's program or JavaScript. Nothing checks that there's just one scan and one slide, other than reading memory/compaction.stet.
+Checked by the compiler, and not proved: that collecting, finishing and discarding allocate no memory. It checks this package's own native build, and not JavaScript. An importer can have its own build checked, by writing `claim never allocates` on a function that makes those calls.
+
+Only reading memory/compaction.stet shows that a single scan finds what's live. If anything has to move, the live objects above the highest gap are walked once more, to mend their pointers before the slide.
 
 Checked at run time: that a Ref is for this prime, that one that's read or is a collection's result above the starting point is good, that an object is of the right kind, and that a mark is open. test/misuse.sh makes each mistake on each call.

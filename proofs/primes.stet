@@ -2,7 +2,7 @@
 
 part of onepass
 
-// This rules it out, since no call answers for a Ref that isn't good or a mark that isn't open.
+// That's all it takes, since no call answers for a Ref that isn't good or a mark that isn't open.
 pub proof fn Stack.shares_nothing_with(self, other: Stack, object: Ref, start: Mark) {
   require @prime() != other.prime()
   claim not (@holds(object) and other.holds(object))
