@@ -4,7 +4,6 @@
 - SPEC.md doesn't say what a "number" is. Here it's a residue modulo the stack's prime, as a coefficient is, and not an integer of any size.
 - It doesn't say how large the prime may be. Here it's any prime that fits an Int, so that a coefficient takes one word.
 - Should two stacks for the same prime refuse each other's Refs and marks? Here they can't tell them apart, so a mix-up may silently read the wrong object or free the wrong area. A random id for each stack would catch it, but every importer would have to grant `may use Random`.
-- Should a Stack be copyable? Here it is, as most Stet values are, and storing one that's still in use copies it with no warning. A Ref that one copy makes later may then read a different object in the other. Declaring Stack a `unique type` would make that a compile error, but would also rule out deliberate snapshots.
 
 ## Rules that must always hold
 1. Nothing below my starting point is read or moved.
@@ -14,6 +13,9 @@
 5. An automatic collection runs only after my area has grown by my factor since its last collection.
 6. A reference that I forgot to keep never gives me some other object's data. Nor does one for another prime.
 7. Every coefficient that the arithmetic gives me is exact, whatever the prime and the length.
+8. A Stack can't be copied. A program that would copy mine is refused before it runs.
+9. Moving or lending a stack changes nothing that its Refs read, and closes no mark.
+10. Importing the package needs no grant, of randomness or of anything else.
 
 ## Other rules
 - Collecting, finishing or discarding a mark closes every later mark. So a routine that fails without closing its own is cleaned up by its caller's next collection.

@@ -48,7 +48,10 @@ demo/main.stet works out Ramanujan's Δ in two ways: `stet build demo/main.stet 
 | See how much is used, in 8-byte words | The fields `height` and `peak_height`. An object takes its `size` plus two. |
 
 - **Name all that you still need as a result.** A collection updates those Refs. Any other Ref to an object above the starting point may go stale, and using a stale Ref panics. `has(ref)` asks first.
-- **Refs and marks are only for the stack that made them.** A stack for another prime panics if it's given one. Two stacks for the same prime can't tell theirs apart, and may read the wrong object. That includes a copy of a Stack, which Stet makes without a warning if you store one and go on using it. So pass it with `edit`.
+- **Refs and marks are only for the stack that made them.** A stack for another prime panics if it's given one. Two stacks for the same prime can't tell theirs apart, and may read the wrong object.
+- **A Stack can't be copied,** and nor can a record or a list that holds one. A program that tries doesn't build. You can return a stack, move it into a record or a list, and lend it for reading or with `edit`, and its Refs and open marks stay good. To undo a piece of work, use a mark and `discard`.
+  - Stet may copy a constant, a stored function's arguments or a web page's state, so a Stack can't be kept in those.
+  - Stet lets test code say `copy stack`, though it never copies one unasked. Don't do that in your tests, since the two can't tell their Refs and marks apart.
 - **A series has a precision,** which is how many coefficients it has. The later ones are unknown, and not zero, so pad a polynomial with zeros. A sum, product or quotient has the lower of its operands' precisions.
 - **By default a collection is due** once the area is twice the size that the last one left it, and at least 32,768 words. To choose, write `Stack.new(prime, Policy { growth_factor: 1.5, min_words: 0 })`.
 
@@ -99,6 +102,8 @@ Only tested:
 - **Valid calls succeed.** Random nested routines are compared with a plain model.
 
 Checked by the compiler, and not proved: that collecting, finishing and discarding allocate no memory. It checks this package's own native build, and not JavaScript. An importer can have its own build checked, by writing `claim never allocates` on a function that makes those calls.
+
+The compiler is also what refuses a copy of a Stack, which is a `unique type`. test/copies.sh tries ten ways of copying on each of eight things that hold one, from a project that grants the package no access.
 
 Only reading memory/compaction.stet shows that a single scan finds what's live. If anything has to move, the live objects above the highest gap are walked once more, to mend their pointers before the slide.
 

@@ -39,7 +39,9 @@ type Stamp = Int where least_stamp <= it < 0
 
 pub Ref is Equal
 
-pub type Stack {
+// A stack can be moved or lent, but not copied. A copy would go on to give out the same Refs and
+// marks as the original, for different objects.
+pub unique type Stack {
   field: Field,
   multiplier: Multiplier,
   pub readonly policy: Policy,
