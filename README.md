@@ -99,6 +99,7 @@ Only tested:
 - **The rest of the arithmetic,** including the coefficients that `series` and `series_by` store. Rounding a float to an Int, multiplying by a scalar, and reducing and multiplying in floats have `tested claim`s, which the tests try on a sample of their calls. The bounds for whole products and transforms are argued in comments, and tested at their limits. The answers are compared with plain sums for primes of every width, and at a million terms with products' values at a point and with Ramanujan's congruences. Quotients are checked at a point up to 70,001 terms.
 - **Nothing below the starting point is read.** The collector is only given the slice above it. A test fills the rest with nonsense, and ends random areas in each of the five ways.
 - **The answers don't depend on the number of cores.** test/cores.sh compares 1, 2, 3, 4 and 7.
+- **Moving or lending a stack keeps its Refs good and its marks open.** A test puts one through random runs of moves.
 - **Valid calls succeed.** Random nested routines are compared with a plain model.
 
 Checked by the compiler, and not proved: that collecting, finishing and discarding allocate no memory. It checks this package's own native build, and not JavaScript. An importer can have its own build checked, by writing `claim never allocates` on a function that makes those calls.
