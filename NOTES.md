@@ -1,10 +1,5 @@
 # Notes
 
-## Open questions
-- SPEC.md doesn't say what a "number" is. Here it's a residue modulo the stack's prime, as a coefficient is, and not an integer of any size.
-- It doesn't say how large the prime may be. Here it's any prime that fits an Int, so that a coefficient takes one word.
-- Should two stacks for the same prime refuse each other's Refs and marks? Here they can't tell them apart, so a mix-up may silently read the wrong object or free the wrong area. A random id for each stack would catch it, but every importer would have to grant `may use Random`.
-
 ## Rules that must always hold
 1. Nothing below my starting point is read or moved.
 2. My results, and all that they point at, come through a collection with every coefficient unchanged.
@@ -18,6 +13,9 @@
 10. Importing the package needs no grant, of randomness or of anything else.
 
 ## Other rules
+- A number is a residue modulo the stack's prime.
+- The prime is any that fits an Int.
+- Two stacks that are made separately for the same prime needn't tell their Refs and marks apart.
 - Collecting, finishing or discarding a mark closes every later mark. So a routine that fails without closing its own is cleaned up by its caller's next collection.
 - A mark that has never been collected counts as having kept nothing, so its first automatic collection waits only for `min_words`. An explicit `collect` counts as its last collection too.
 - A result that's older than the starting point is handed back as it is, even if it's stale, since checking that would read it. `collect_if_due` doesn't check its results at all unless it collects.

@@ -48,12 +48,27 @@ demo/main.stet works out Ramanujan's Δ in two ways: `stet build demo/main.stet 
 | See how much is used, in 8-byte words | The fields `height` and `peak_height`. An object takes its `size` plus two. |
 
 - **Name all that you still need as a result.** A collection updates those Refs. Any other Ref to an object above the starting point may go stale, and using a stale Ref panics. `has(ref)` asks first.
-- **Refs and marks are only for the stack that made them.** A stack for another prime panics if it's given one. Two stacks for the same prime can't tell theirs apart, and may read the wrong object.
+- **Refs and marks are only for the stack that made them.** A stack for another prime panics if it's given one. One for the same prime can't tell (see "Several stacks").
 - **A Stack can't be copied,** and nor can a record or a list that holds one. A program that tries doesn't build. You can return a stack, move it into a record or a list, and lend it for reading or with `edit`, and its Refs and open marks stay good. To undo a piece of work, use a mark and `discard`.
   - Stet may copy a constant, a stored function's arguments or a web page's state, so a Stack can't be kept in those.
   - Stet lets test code say `copy stack`, though it never copies one unasked. Don't do that in your tests, since the two can't tell their Refs and marks apart.
 - **A series has a precision,** which is how many coefficients it has. The later ones are unknown, and not zero, so pad a polynomial with zeros. A sum, product or quotient has the lower of its operands' precisions.
 - **By default a collection is due** once the area is twice the size that the last one left it, and at least 32,768 words. To choose, write `Stack.new(prime, Policy { growth_factor: 1.5, min_words: 0 })`.
+
+## Several stacks
+
+**Use one stack for each prime.** Two stacks that are made separately for the same prime can't tell their Refs and marks apart. Given the other's, one may read the wrong object or free the wrong area with no warning, and `has` may call the Ref good.
+
+To carry a series from one stack to another, give its coefficients to `series`:
+
+```stet
+var first = Stack.new(691), second = Stack.new(691), small = Stack.new(5)
+f = first.series([1, 5, 10, 10, 5, 1])
+carried = second.series(first.coefficients(f))  // On second, this reads [1, 5, 10, 10, 5, 1].
+reduced = small.series(first.coefficients(f))   // On small, this reads [1, 0, 0, 0, 0, 1].
+```
+
+What's carried are residues. So -1 leaves a stack for 691 as 690, which a stack for 5 takes as 0.
 
 ## Speed
 

@@ -11,3 +11,14 @@ test "a Ref or a mark for one prime isn't good for another" {
   expect small_series != large_series
   expect not large.is_open(small_start) and not small.is_open(large_start)
 }
+
+test "a series is carried to another stack by its coefficients" {
+  var first = Stack.new(691), second = Stack.new(691), small = Stack.new(5)
+  f = first.series([1, 5, 10, 10, 5, 1])
+  carried = second.series(first.coefficients(f))
+  reduced = small.series(first.coefficients(f))
+
+  expect second.coefficients(carried) == [1, 5, 10, 10, 5, 1]
+  expect small.coefficients(reduced) == [1, 0, 0, 0, 0, 1]
+  expect first.height == 8 and second.height == 8 and small.height == 8
+}
