@@ -11,6 +11,9 @@
 8. A Stack can't be copied. A program that would copy mine is refused before it runs.
 9. Moving or lending a stack changes nothing that its Refs read, and closes no mark.
 10. Importing the package needs no grant, of randomness or of anything else.
+11. Coordinates rebuild my series exactly to the working precision, and are the only ones that do.
+12. No answer depends on an unknown coefficient.
+13. Each call on forms leaves only its answer on the stack, and one that fails leaves nothing. My Refs stay good, and my marks stay as they were.
 
 ## Other rules
 - A number is a residue modulo the stack's prime.
@@ -22,5 +25,9 @@
 - Kept objects keep their order, and a Ref stays good if its object didn't have to move.
 - A product's precision isn't raised when a factor starts with zeros. There are no negative exponents, so dividing by a series with no constant term fails, even if the quotient would be a power series.
 - The first power of a series is that same object, and not a copy.
+- Each part of an answer about forms is a new, separate object, even an empty list or a number that's there twice. The exceptions are T_1 of a series, and an echelon member that equals a given series.
+- A call on forms checks all its arguments first. So misuse stops the program even if the list is empty, the index is 1, or the call would have failed anyway.
+- A Hecke matrix's level is 1 by default, as the operator's is.
+- A basis collects its debris by my policy as it goes. The other five calls on forms make none. Their working tables are off the stack, so `height` doesn't count them, and are freed when the call ends.
 - Freed words are kept for reuse, and go back to the system when the Stack is dropped. So is the scratch space for products, but that's also freed when the stack's room doubles and is more than twice as large as it. `height` doesn't count the scratch space.
 - Arithmetic on long series may use several cores, and its answers don't depend on how many. A collection never does.
