@@ -5,6 +5,7 @@
 
 pub module
 
+part forms/hecke
 part memory/collection, memory/compaction, memory/marks, series/linear, series/products
 part proofs/history
 part proofs/liveness
@@ -20,6 +21,7 @@ import ./memory/history { History }
 import ./memory/layout { is_stamp, kind_in, least_stamp, trailer_size }
 import ./memory/policy as policies
 import ./modular/field { Field }
+import ./modular/hecke { Operator }
 import ./modular/product { Multiplier }
 import ./modular/termwise
 
@@ -29,6 +31,9 @@ const spare_words = 1024
 pub type Kind = layout.Kind
 pub type Policy = policies.Policy
 pub type Factor = policies.Factor
+pub type Index = hecke.Index
+pub type Weight = hecke.Weight
+pub type Level = hecke.Level
 pub type Original = history.Original  // Only claims use this.
 
 // Refers to an object. Two Refs are equal if they're to the same object. A stack for another prime

@@ -41,3 +41,14 @@ for call in ${mark_calls:?}; do
   expect_panic mark "$call" closed is_open
   expect_panic mark "$call" other-prime is_open
 done
+
+for call in hecke; do
+  for setting in index=1 index=1000000000 weight=1 level=1; do
+    "$folder/misuse" range "$call" "$setting"
+  done
+
+  expect_panic range "$call" index=0 Index
+  expect_panic range "$call" index=1000000001 Index
+  expect_panic range "$call" weight=0 Weight
+  expect_panic range "$call" level=0 Level
+done

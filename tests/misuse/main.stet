@@ -2,6 +2,7 @@
 //
 //     misuse ref CALL MISTAKE
 //     misuse mark CALL MISTAKE
+//     misuse range CALL ARGUMENT=VALUE
 //     misuse calls ref | mark | kind    lists the calls that take a Ref, a mark, or only one kind
 
 import onepass { Kind, Mark, Policy, Ref, Stack }
@@ -34,6 +35,7 @@ table RefCall    | needs: Kind? {
   dilate         | :series
   decimate       | :series
   theta          | :series
+  hecke          | :series
 }
 
 type MarkCall = collect | collect_if_due | finish | finish_all | discard
@@ -124,6 +126,18 @@ fn Scene.pass_ref(edit self, call: RefCall, object: Ref) {
     :dilate => _ = @stack.dilate(object, 2)
     :decimate => _ = @stack.decimate(object, 2)
     :theta => _ = @stack.theta(object)
+    :hecke => _ = @stack.hecke(object, 1, 12)
+  }
+}
+
+// Makes a call that has nothing to work out, with one argument set to the value.
+fn Scene.pass_number(edit self, call: Str, argument: Str, value: Int) {
+  index = if argument == "index" { value } else { 1 }
+  weight = if argument == "weight" { value } else { 12 }
+  level = if argument == "level" { value } else { 1 }
+  match call {
+    "hecke" => _ = @stack.hecke(@older, index, weight, level)
+    else => panic("no such call")
   }
 }
 
@@ -153,6 +167,10 @@ fn main() {
     ["mark", name, mistake] => {
       call = MarkCall.from_name(name) else panic("no such call")
       scene.end(call, scene.mark_for(mistake), scene.older)
+    }
+    ["range", name, setting] => {
+      (argument, value) = setting.cut('=')
+      scene.pass_number(name, argument, value?.to_int() else panic("no such value"))
     }
     else => panic("no such arguments")
   }
