@@ -5,7 +5,7 @@
 
 pub module
 
-part forms/hecke
+part forms/hecke, forms/spaces
 part memory/collection, memory/compaction, memory/marks, series/linear, series/products
 part proofs/history
 part proofs/liveness
@@ -20,6 +20,7 @@ import ./memory/heap { Heap }
 import ./memory/history { History }
 import ./memory/layout { is_stamp, kind_in, least_stamp, trailer_size }
 import ./memory/policy as policies
+import ./modular/echelon { Echelon, combine }
 import ./modular/field { Field }
 import ./modular/hecke { Operator }
 import ./modular/product { Multiplier }

@@ -52,3 +52,10 @@ pub simd fn generate(field: Field, edit terms: [Int], f: fn(Int) -> Int) {
 
   for at in lanes * whole_rows..terms.size { terms[at] = field.reduce(f(at)) }
 }
+
+// Adds a multiple of each term to its sum.
+pub simd fn add_multiple(field: Field, terms: [Int], factor: Int, edit sums: [Int]) {
+  if factor == 0 { return }
+  scalar = field.scalar(factor)
+  update(edit sums, terms, (term, sum) => field.add(sum, field.times(scalar, term)))
+}

@@ -2,6 +2,7 @@
 // package's code.
 
 import onepass { Ref, Stack }
+import random
 import ../modular/plain
 
 pub const large_prime = 1_000_000_007
@@ -16,6 +17,64 @@ pub const delta = [
 
 pub fn residues(numbers: [Int], prime: Int = large_prime) -> List<Int> {
   numbers.map(number => number.floor_mod(prime))
+}
+
+pub fn series_list(edit stack: Stack, rows: [List<Int>]) -> Ref {
+  stack.list(rows.map(row => stack.series(row)))
+}
+
+pub fn items(stack: Stack, list: Ref) -> List<Ref> {
+  List.filled_by(stack.size(list), index => stack.item(list, index))
+}
+
+pub fn series_in(stack: Stack, list: Ref) -> List<List<Int>> {
+  items(stack, list).map(series => copy stack.coefficients(series))
+}
+
+// Zeros and ones are common, so that rows often start late, or are already in echelon form.
+pub fn any_row(edit rng: random.Rng, size: Size, prime: Int) -> List<Int> {
+  zeros = if rng.below(2) == 0 { 0 } else { rng.below(size + 1) }
+  List.filled_by(size, at => {
+    if at < zeros { 0 } else { [0, 1, prime - 1, rng.below(prime)][rng.below(4)] }
+  })
+}
+
+pub fn plain_combination(rows: [List<Int>], factors: [Int], size: Size, prime: Int) -> List<Int> {
+  List.filled_by(size, at => {
+    var sum = 0
+    for index, row in rows {
+      sum = plain.plus(sum, plain.times(factors[index], row[at], prime), prime)
+    }
+
+    sum
+  })
+}
+
+// By Euclid's algorithm.
+fn plain_inverse(residue: Int, prime: Int) -> Int {
+  var a = i128(residue), b = i128(prime), x = i128(1), y = i128(0)
+  while b != 0 { (a, b, x, y) = (b, a % b, y, x - a / b * y) }
+  Int((x + prime) % prime)
+}
+
+// Gauss-Jordan elimination, a column at a time.
+pub fn plain_echelon_form(given: [List<Int>], size: Size, prime: Int) -> List<List<Int>> {
+  var rows = given.map(row => copy row[..size]), rank = 0
+  for column in 0..size {
+    found = rows[rank..].find_where(row => row[column] != 0) else continue
+    rows.swap(rank, rank + found)
+    inverse = plain_inverse(rows[rank][column], prime)
+    rows[rank] = rows[rank].map(term => plain.times(term, inverse, prime))
+    for other in 0..rows.size {
+      if other == rank { continue }
+      factors = [1, prime - rows[other][column]]
+      rows[other] = plain_combination([rows[other], rows[rank]], factors, size, prime)
+    }
+
+    rank += 1
+  }
+
+  copy rows[..rank]
 }
 
 pub fn plain_hecke(terms: [Int], index: Int, weight: Int, level: Int, prime: Int) -> List<Int> {

@@ -36,6 +36,8 @@ table RefCall    | needs: Kind? {
   decimate       | :series
   theta          | :series
   hecke          | :series
+  echelon_form   | :list
+  echelon_item   | :series
 }
 
 type MarkCall = collect | collect_if_due | finish | finish_all | discard
@@ -127,6 +129,8 @@ fn Scene.pass_ref(edit self, call: RefCall, object: Ref) {
     :decimate => _ = @stack.decimate(object, 2)
     :theta => _ = @stack.theta(object)
     :hecke => _ = @stack.hecke(object, 1, 12)
+    :echelon_form => _ = @stack.echelon_form(object)
+    :echelon_item => _ = @stack.echelon_form(@stack.list([@older, object]))
   }
 }
 

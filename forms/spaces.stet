@@ -1,0 +1,51 @@
+// The space that a list of series spans. These calls work off the stack until they have their
+// answer, so they leave no debris.
+
+part of onepass
+
+// The reduced echelon basis of a list's span, to the lowest precision among its series. Each
+// member's first nonzero coefficient is 1, the others have 0 at that exponent, and those exponents
+// rise. A member that equals a given series is that same object: the first, if there are several.
+pub fn Stack.echelon_form(edit self, list: Ref) -> Ref {
+  claim (old self).holds_kind(list, :list)
+
+  given = @items(list)
+  spans = @spans(given)
+  precision = spans.map(span => span.size).min() else 0
+
+  var echelon = Echelon.new(@field), independent = List<Span>()
+  for span in spans {
+    if echelon.add(rows_of(independent, @words), span.of(@words)[..precision]) is none {
+      independent.push(span)
+    }
+  }
+
+  var members = List<Ref>()
+  for member in echelon.members {
+    // Every given series is in the span, so its coefficients at the pivots decide all the rest.
+    same = given.first_where(series => {
+      @size(series) == precision and echelon.has_pivots_of(member, @coefficients(series))
+    })
+
+    members.push(same else @combination(independent, member.factors, precision))
+  }
+
+  @list(members)
+}
+
+// Makes the sum of each series times its factor.
+fn Stack.combination(edit self, spans: [Span], factors: [Int], precision: Size) -> Ref {
+  @push(precision, (field, older, edit out) => {
+    combine(field, rows_of(spans, older), factors, 0, edit out)
+  })
+}
+
+fn Stack.items(self, list: Ref) -> List<Ref> {
+  List.filled_by(@payload(list, :list).size, index => @item(list, index))
+}
+
+fn Stack.spans(self, series: [Ref]) -> List<Span> {
+  series.map(object => @payload(object, :series))
+}
+
+fn rows_of(spans: [Span], words: [Int]) -> List<[Int]> { spans.map(span => span.of(words)) }
