@@ -3,6 +3,24 @@
 
 part of onepass
 
+// The precision is too low to settle the answer, or the series aren't independent at all.
+pub data Undetermined {}
+
+pub Undetermined is Shown {
+  fn text(self) -> Text {
+    "undetermined: the series aren't independent to this precision"
+  }
+}
+
+// The exponent is the lowest e such that no combination matches through q^e.
+pub data OutsideSpan { exponent: Size }
+
+pub OutsideSpan is Shown {
+  fn text(self) -> Text {
+    "outside the span: no combination matches through q^{@exponent}"
+  }
+}
+
 // The reduced echelon basis of a list's span, to the lowest precision among its series. Each
 // member's first nonzero coefficient is 1, the others have 0 at that exponent, and those exponents
 // rise. A member that equals a given series is that same object: the first, if there are several.
@@ -31,6 +49,39 @@ pub fn Stack.echelon_form(edit self, list: Ref) -> Ref {
   }
 
   @list(members)
+}
+
+// The list of numbers that combines a list's series into this one, to the lowest precision among
+// them all. They have to be independent to that precision, so there's never a second answer.
+pub fn Stack.coordinates(edit self, series: Ref, list: Ref) -> Ref
+    fails Undetermined | OutsideSpan {
+  claim (old self).holds_kind(series, :series) and (old self).holds_kind(list, :list)
+  claim if fails { identical(self, old self) }
+
+  (target, rows) = (@coefficients(series), rows_of(@spans(@items(list)), @words))
+  precision = min(target.size, rows.map(row => row.size).min() else target.size)
+  echelon = independent_echelon(@field, rows, precision)
+  @number_list(exact_factors(echelon.fit(rows, target[..precision])))
+}
+
+fn independent_echelon(field: Field, rows: [[Int]], precision: Size) -> Echelon fails Undetermined {
+  var echelon = Echelon.new(field)
+  for count, row in rows {
+    if echelon.add(rows[..count], row[..precision]) is not none { fail Undetermined {} }
+  }
+
+  echelon
+}
+
+fn exact_factors(take fit: Fit) -> List<Int> fails OutsideSpan {
+  if fit.mismatch is some(mismatch) { fail OutsideSpan { exponent: mismatch.at } }
+  fit.factors
+}
+
+fn Stack.number_list(edit self, values: [Int]) -> Ref {
+  var numbers = List<Ref>()
+  for value in values { numbers.push(@number(value)) }
+  @list(numbers)
 }
 
 // Makes the sum of each series times its factor.

@@ -11,6 +11,11 @@ pub const e4 = [
   1, 240, 2160, 6720, 17_520, 30_240, 60_480, 82_560, 140_400, 181_680, 272_160, 319_680, 490_560,
 ]
 
+pub const e6 = [
+  1, -504, -16_632, -122_976, -532_728, -1_575_504, -4_058_208, -8_471_232, -17_047_800,
+  -29_883_672, -51_991_632, -81_170_208, -129_985_632,
+]
+
 pub const delta = [
   0, 1, -24, 252, -1472, 4830, -6048, -16_744, 84_480, -113_643, -115_920, 534_612, -370_944,
 ]
@@ -29,6 +34,10 @@ pub fn items(stack: Stack, list: Ref) -> List<Ref> {
 
 pub fn series_in(stack: Stack, list: Ref) -> List<List<Int>> {
   items(stack, list).map(series => copy stack.coefficients(series))
+}
+
+pub fn numbers_in(stack: Stack, list: Ref) -> List<Int> {
+  items(stack, list).map(number => stack.value(number))
 }
 
 // Zeros and ones are common, so that rows often start late, or are already in echelon form.

@@ -1,7 +1,10 @@
-import onepass { Stack }
+import onepass { OutsideSpan, Stack, Undetermined }
 import random
 import ../modular/plain
-import ./forms { any_row, items, plain_combination, plain_echelon_form, series_in, series_list }
+import ./forms {
+  any_row, delta, e4, e6, items, large_prime, numbers_in, plain_combination, plain_echelon_form,
+  residues, series_in, series_list,
+}
 
 test "an echelon form reuses a given series that's one of its members" {
   var stack = Stack.new(7)
@@ -83,4 +86,81 @@ test "so is one whose pivots are far apart" {
   })
 
   expect_plain_echelon_form(rows + any_rows(edit rng, 4, 2051, prime), prime)
+}
+
+test "E6² is E4³ - 1728 Δ, and each way of failing leaves nothing" {
+  var stack = Stack.new(large_prime)
+  (cube, square) = (stack.power(stack.series(e4), 3), stack.power(stack.series(e6), 2))
+  (space, twice) = (stack.list([cube, stack.series(delta)]), stack.list([cube, cube]))
+  (outsider, constant) = (stack.series(e4), stack.truncate(square, 1))
+  found = stack.coordinates(square, space)
+  expect numbers_in(stack, found) == residues([1, -1728])
+
+  height = stack.height
+  expect stack.coordinates(outsider, space) fails OutsideSpan { exponent: 2 }
+  expect stack.coordinates(constant, space) fails Undetermined {}
+  expect stack.coordinates(square, twice) fails Undetermined {}
+  expect stack.coordinates(outsider, twice) fails Undetermined {}
+  expect stack.height == height
+}
+
+test "the empty list only spans zero" {
+  var stack = Stack.new(large_prime)
+  empty = stack.list([])
+  found = stack.coordinates(stack.series([0, 0]), empty)
+  expect stack.size(found) == 0 and found != empty
+  expect stack.coordinates(stack.series([0, 5]), empty) fails OutsideSpan { exponent: 1 }
+}
+
+// This goes by the definitions alone, with no elimination.
+test "coordinates are what trying every combination finds" (seed: u32) {
+  var rng = random.new(seed)
+  (prime, count, size) = ([2, 3, 5][rng.below(3)], rng.below(4), rng.below(8))
+  drawn = any_rows(edit rng, count + 1, size, prime)
+  (rows, target) = (drawn[..count], drawn[count])
+  precision = drawn.map(row => row.size).min() else 0
+
+  var matches = List<List<Int>>(), ways_to_zero = 0, longest_match = 0
+  for digits in 0..prime.pow(count) {
+    factors = List.filled_by(count, place => digits / prime.pow(place) % prime)
+    sum = plain_combination(rows, factors, precision, prime)
+    ways_to_zero += Int(sum.all(term => term == 0))
+    if sum == target[..precision] { matches.push(factors) }
+    for length in 0..=precision {
+      if sum[..length] == target[..length] { longest_match = max(longest_match, length) }
+    }
+  }
+
+  var stack = Stack.new(prime)
+  (series, list) = (stack.series(target), series_list(edit stack, rows))
+  var height = stack.height
+  if ways_to_zero > 1 {
+    expect stack.coordinates(series, list) fails Undetermined {}
+  } else if matches.is_empty() {
+    expect stack.coordinates(series, list) fails OutsideSpan(failure)
+      and failure.exponent == longest_match
+  } else {
+    found = stack.coordinates(series, list)
+    expect matches == [numbers_in(stack, found)]
+    height += 4 * count + 2
+  }
+
+  expect stack.height == height
+}
+
+test "a long combination's coordinates are found, and one wrong coefficient is noticed" {
+  var rng = random.new(1)
+  prime = each(plain.primes)
+  rows = List.filled_by(9, _ => List.filled_by(2050, _ => rng.below(prime)))
+  factors = any_row(edit rng, rows.size, prime)
+  target = plain_combination(rows, factors, 2050, prime)
+
+  var stack = Stack.new(prime)
+  list = series_list(edit stack, rows)
+  found = stack.coordinates(stack.series(target), list)
+  expect numbers_in(stack, found) == factors
+  for wrong in [100, 1023, 1024, 2049] {
+    spoiled = stack.series_by(2050, at => target[at] - Int(at == wrong))
+    expect stack.coordinates(spoiled, list) fails OutsideSpan(failure) and failure.exponent == wrong
+  }
 }

@@ -8,36 +8,39 @@
 import onepass { Kind, Mark, Policy, Ref, Stack }
 
 // Each way of giving the stack a Ref, with the kind that it has to be.
-table RefCall    | needs: Kind? {
-  kind           | none
-  size           | none
-  list           | none
-  collect        | none
-  collect_if_due | none
-  finish         | none
-  finish_all     | none
-  value          | :number
-  item           | :list
-  coefficients   | :series
-  add_to         | :series
-  add            | :series
-  subtract_from  | :series
-  subtract       | :series
-  multiply       | :series
-  multiply_by    | :series
-  divide         | :series
-  divide_by      | :series
-  scale          | :series
-  power          | :series
-  inverse        | :series
-  truncate       | :series
-  shift          | :series
-  dilate         | :series
-  decimate       | :series
-  theta          | :series
-  hecke          | :series
-  echelon_form   | :list
-  echelon_item   | :series
+table RefCall      | needs: Kind? {
+  kind             | none
+  size             | none
+  list             | none
+  collect          | none
+  collect_if_due   | none
+  finish           | none
+  finish_all       | none
+  value            | :number
+  item             | :list
+  coefficients     | :series
+  add_to           | :series
+  add              | :series
+  subtract_from    | :series
+  subtract         | :series
+  multiply         | :series
+  multiply_by      | :series
+  divide           | :series
+  divide_by        | :series
+  scale            | :series
+  power            | :series
+  inverse          | :series
+  truncate         | :series
+  shift            | :series
+  dilate           | :series
+  decimate         | :series
+  theta            | :series
+  hecke            | :series
+  echelon_form     | :list
+  echelon_item     | :series
+  coordinates_of   | :series
+  coordinates_in   | :list
+  coordinates_item | :series
 }
 
 type MarkCall = collect | collect_if_due | finish | finish_all | discard
@@ -131,6 +134,12 @@ fn Scene.pass_ref(edit self, call: RefCall, object: Ref) {
     :hecke => _ = @stack.hecke(object, 1, 12)
     :echelon_form => _ = @stack.echelon_form(object)
     :echelon_item => _ = @stack.echelon_form(@stack.list([@older, object]))
+    :coordinates_of => _ = @stack.coordinates(object, @stack.list([@older]))
+    :coordinates_in => _ = @stack.coordinates(@older, object)
+    :coordinates_item => {
+      // The first two items are enough to make it fail, but that mustn't hide the mistake.
+      _ = @stack.coordinates(@older, @stack.list([@older, @older, object])) catch _ {}
+    }
   }
 }
 
