@@ -8,9 +8,44 @@ part of onepass
 pub fn Stack.hecke(edit self, series: Ref, index: Index, weight: Weight, level: Level = 1) -> Ref {
   claim (old self).holds_kind(series, :series)
 
-  precision = @coefficients(series).size.ceil_div(index)
+  known = @coefficients(series).size
   if index == 1 { return series }
 
   operator = Operator.new(@field, index, weight, level)
-  @derive(series, precision, (_, terms, edit out) => operator.apply(terms, edit out))
+  @derive(
+    series,
+    operator.precision(known),
+    (_, terms, edit out) => operator.apply(terms, edit out),
+  )
+}
+
+// A list of rows, where row i is the coordinates of T_n of the list's ith series. The series are
+// first cut to their lowest precision. It fails as its first failing row would.
+pub fn Stack.hecke_matrix(
+  edit self,
+  list: Ref,
+  index: Index,
+  weight: Weight,
+  level: Level = 1,
+) -> Ref fails Undetermined | OutsideSpan {
+  claim (old self).holds_kind(list, :list)
+  claim if fails { identical(self, old self) }
+
+  operator = Operator.new(@field, index, weight, level)
+  matrix = hecke_rows(@field, operator, rows_of(@spans(@items(list)), @words))
+
+  var rows = List<Ref>()
+  for values in matrix { rows.push(@number_list(values)) }
+  @list(rows)
+}
+
+// Every image has the same precision, so one Echelon does for them all.
+fn hecke_rows(field: Field, operator: Operator, forms: [[Int]]) -> List<List<Int>> {
+  precision = forms.map(form => form.size).min() else 0
+  var image = List.filled(operator.precision(precision), 0)
+  echelon = independent_echelon(field, forms, image.size)
+  forms.map(form => {
+    operator.apply(form[..precision], edit image)
+    exact_factors(echelon.fit(forms, image))
+  })
 }

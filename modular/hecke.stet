@@ -30,9 +30,12 @@ fn divisors_of(index: Index) -> List<Index> {
   divisors
 }
 
-// Sets `out` to all the coefficients of the image that the terms settle.
+// How many of an image's coefficients are settled by this many of a series'.
+pub fn Operator.precision(self, known: Size) -> Size { known.ceil_div(@index) }
+
+// Sets `out` to the coefficients of the image.
 pub fn Operator.apply(self, terms: [Int], edit out: [Int]) {
-  require out.size == terms.size.ceil_div(@index)
+  require out.size == @precision(terms.size)
 
   out.fill(0)
   for divisor in @divisors {

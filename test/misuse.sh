@@ -42,7 +42,7 @@ for call in ${mark_calls:?}; do
   expect_panic mark "$call" other-prime is_open
 done
 
-for call in hecke; do
+for call in hecke hecke_matrix; do
   for setting in index=1 index=1000000000 weight=1 level=1; do
     "$folder/misuse" range "$call" "$setting"
   done

@@ -40,6 +40,10 @@ pub fn numbers_in(stack: Stack, list: Ref) -> List<Int> {
   items(stack, list).map(number => stack.value(number))
 }
 
+pub fn matrix_in(stack: Stack, matrix: Ref) -> List<List<Int>> {
+  items(stack, matrix).map(row => numbers_in(stack, row))
+}
+
 // Zeros and ones are common, so that rows often start late, or are already in echelon form.
 pub fn any_row(edit rng: random.Rng, size: Size, prime: Int) -> List<Int> {
   zeros = if rng.below(2) == 0 { 0 } else { rng.below(size + 1) }

@@ -1,7 +1,7 @@
-import onepass { Stack }
+import onepass { OutsideSpan, Stack, Undetermined }
 import random
 import ../modular/plain
-import ./forms { delta, e4, large_prime, plain_hecke, residues }
+import ./forms { delta, e4, large_prime, matrix_in, numbers_in, plain_hecke, residues, series_list }
 
 test "Δ and E4 are eigenforms" {
   var stack = Stack.new(large_prime)
@@ -44,4 +44,77 @@ test "the index, weight and level may be as large as they're allowed" {
   doubled = stack.hecke(f, 2, Int.max_value())
   expect stack.coefficients(counted) == [100 % 11] and stack.coefficients(summed) == [0]
   expect stack.coefficients(doubled) == [(1 + 64) % 11, 3]
+}
+
+test "T_2 acts on E4³ and Δ, but not on E4³ alone" {
+  var stack = Stack.new(large_prime)
+  cube = stack.power(stack.series(e4), 3)
+  matrix = stack.hecke_matrix(stack.list([cube, stack.series(delta)]), 2, 12)
+  expect matrix_in(stack, matrix) == [residues([2049, -1_296_000]), residues([0, -24])]
+
+  alone = stack.list([cube])
+  height = stack.height
+  expect stack.hecke_matrix(alone, 2, 12) fails OutsideSpan { exponent: 1 }
+  expect stack.height == height
+}
+
+test "an empty list has a new, empty Hecke matrix" {
+  var stack = Stack.new(7)
+  empty = stack.list([])
+  matrix = stack.hecke_matrix(empty, each(1, 2), 12)
+  expect stack.size(matrix) == 0 and matrix != empty
+}
+
+test "a matrix fails as its first failing row does, though a later row would fail sooner" {
+  var stack = Stack.new(7)
+  list = series_list(edit stack, [[1, 0, 0, 0, 0, 0, 1], [0, 1, 0, 0, 1, 0, 0]])
+  expect stack.hecke_matrix(list, 2, 1, level: 2) fails OutsideSpan { exponent: 3 }
+}
+
+test "a longer series is cut before its image is taken" {
+  var stack = Stack.new(7)
+  list = series_list(edit stack, [[1, 0, 0], [0, 1, 3, 0, 5, 0, 6]])
+  matrix = stack.hecke_matrix(list, 2, 3)
+  expect matrix_in(stack, matrix) == [[5, 0], [0, 3]]
+}
+
+type Outcome = rows(List<List<Int>>) | undetermined | outside_span(Int)
+
+fn outcome_of(work: fn() -> List<List<Int>> fails Undetermined | OutsideSpan) -> Outcome {
+  :rows(work()) catch e {
+    match e {
+      Undetermined(_) => :undetermined
+      OutsideSpan(failure) => :outside_span(failure.exponent)
+    }
+  }
+}
+
+test "a Hecke matrix is the coordinates of each image in turn" (seed: u32) {
+  var rng = random.new(seed)
+  prime = plain.primes[rng.below(plain.primes.size)]
+  (count, index, weight, level) =
+    (rng.below(5), 1 + rng.below(6), 1 + rng.below(6), 1 + rng.below(6))
+
+  // That's about the least precision that could do, so all three outcomes are common.
+  size = max(0, index * (count - 1)) + rng.below(2 * index + 1)
+  rows = List.filled_by(count, _ => List.filled_by(size + rng.below(4), _ => rng.below(prime)))
+  precision = rows.map(row => row.size).min() else 0
+
+  var stack = Stack.new(prime)
+  list = series_list(edit stack, rows)
+  expected = outcome_of(() => rows.map(row => {
+    image = stack.series(plain_hecke(row[..precision], index, weight, level, prime))
+    found = stack.coordinates(image, list)
+    numbers_in(stack, found)
+  }))
+
+  height = stack.height
+  outcome = outcome_of(() => {
+    matrix = stack.hecke_matrix(list, index, weight, level)
+    matrix_in(stack, matrix)
+  })
+
+  expect outcome == expected
+  expect stack.height
+    == height + if outcome is :rows(_) { 4 * count * count + 3 * count + 2 } else { 0 }
 }

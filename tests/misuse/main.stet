@@ -41,6 +41,8 @@ table RefCall      | needs: Kind? {
   coordinates_of   | :series
   coordinates_in   | :list
   coordinates_item | :series
+  hecke_matrix     | :list
+  hecke_item       | :series
 }
 
 type MarkCall = collect | collect_if_due | finish | finish_all | discard
@@ -140,6 +142,10 @@ fn Scene.pass_ref(edit self, call: RefCall, object: Ref) {
       // The first two items are enough to make it fail, but that mustn't hide the mistake.
       _ = @stack.coordinates(@older, @stack.list([@older, @older, object])) catch _ {}
     }
+    :hecke_matrix => _ = @stack.hecke_matrix(object, 2, 12)
+    :hecke_item => {
+      _ = @stack.hecke_matrix(@stack.list([@older, @older, object]), 2, 12) catch _ {}
+    }
   }
 }
 
@@ -150,6 +156,7 @@ fn Scene.pass_number(edit self, call: Str, argument: Str, value: Int) {
   level = if argument == "level" { value } else { 1 }
   match call {
     "hecke" => _ = @stack.hecke(@older, index, weight, level)
+    "hecke_matrix" => _ = @stack.hecke_matrix(@stack.list([]), index, weight, level)
     else => panic("no such call")
   }
 }
