@@ -20,6 +20,7 @@ import ./memory/heap { Heap }
 import ./memory/history { History }
 import ./memory/layout { is_stamp, kind_in, least_stamp, trailer_size }
 import ./memory/policy as policies
+import ./modular/characteristic
 import ./modular/echelon { Echelon, Fit, combine }
 import ./modular/field { Field }
 import ./modular/hecke { Operator }

@@ -49,3 +49,13 @@ fn hecke_rows(field: Field, operator: Operator, forms: [[Int]]) -> List<List<Int
     exact_factors(echelon.fit(forms, image))
   })
 }
+
+// Returns det(xI - M) as a list of numbers, constant term first. The matrix is a list of rows, and
+// each row is a list of as many numbers as there are rows.
+pub fn Stack.characteristic_polynomial(edit self, matrix: Ref) -> Ref {
+  claim (old self).holds_kind(matrix, :list)
+
+  rows = @items(matrix).map(row => @items(row).map(number => @value(number)))
+  if rows.any(row => row.size != rows.size) { panic("wrong shape: that matrix isn't square") }
+  @number_list(characteristic.polynomial(@field, rows.map(row => row[..])))
+}

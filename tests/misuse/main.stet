@@ -3,6 +3,7 @@
 //     misuse ref CALL MISTAKE
 //     misuse mark CALL MISTAKE
 //     misuse range CALL ARGUMENT=VALUE
+//     misuse shape polynomial ROW_LENGTH,ROW_LENGTH,…
 //     misuse calls ref | mark | kind    lists the calls that take a Ref, a mark, or only one kind
 
 import onepass { Kind, Mark, Policy, Ref, Stack }
@@ -43,25 +44,28 @@ table RefCall      | needs: Kind? {
   coordinates_item | :series
   hecke_matrix     | :list
   hecke_item       | :series
+  polynomial       | :list
+  polynomial_row   | :list
+  polynomial_entry | :number
 }
 
 type MarkCall = collect | collect_if_due | finish | finish_all | discard
 
-// A stack with a series, and then a mark.
-data Scene { stack: Stack, older: Ref, start: Mark }
+// A stack with a series, and then a mark. `item` is what the lists that it makes hold.
+data Scene { stack: Stack, older: Ref, start: Mark, item: Ref }
 
 fn Scene.new(prime: Int) -> Scene {
   var stack = Stack.new(prime, Policy { min_words: 0 })
   older = stack.series([1])
   start = stack.mark()
-  Scene { stack, older, start }
+  Scene { stack, older, start, item: older }
 }
 
 // The kinds all take the same room, so a call that skipped a check would find something to read.
 fn Scene.make(edit self, kind: Kind) -> Ref {
   match kind {
     :number => @stack.number(1)
-    :list => @stack.list([@older])
+    :list => @stack.list([@item])
     :series => @stack.series([1])
   }
 }
@@ -146,6 +150,9 @@ fn Scene.pass_ref(edit self, call: RefCall, object: Ref) {
     :hecke_item => {
       _ = @stack.hecke_matrix(@stack.list([@older, @older, object]), 2, 12) catch _ {}
     }
+    :polynomial => _ = @stack.characteristic_polynomial(object)
+    :polynomial_row => _ = @stack.characteristic_polynomial(@stack.list([object]))
+    :polynomial_entry => _ = @stack.characteristic_polynomial(@stack.list([@stack.list([object])]))
   }
 }
 
@@ -159,6 +166,12 @@ fn Scene.pass_number(edit self, call: Str, argument: Str, value: Int) {
     "hecke_matrix" => _ = @stack.hecke_matrix(@stack.list([]), index, weight, level)
     else => panic("no such call")
   }
+}
+
+fn Scene.pass_matrix(edit self, lengths: [Int]) {
+  one = @stack.number(1)
+  rows = lengths.map(length => @stack.list(List.filled(length, one)))
+  _ = @stack.characteristic_polynomial(@stack.list(rows))
 }
 
 fn Scene.end(edit self, call: MarkCall, start: Mark, answer: Ref) {
@@ -182,6 +195,8 @@ fn main() {
     }
     ["ref", name, mistake] => {
       call = RefCall.from_name(name) else panic("no such call")
+      if call is :polynomial | :polynomial_row { scene.item = scene.stack.number(1) }
+      if call is :polynomial { scene.item = scene.make(:list) }
       scene.pass_ref(call, scene.ref_for(call.needs else :series, mistake))
     }
     ["mark", name, mistake] => {
@@ -191,6 +206,11 @@ fn main() {
     ["range", name, setting] => {
       (argument, value) = setting.cut('=')
       scene.pass_number(name, argument, value?.to_int() else panic("no such value"))
+    }
+    ["shape", "polynomial", lengths] => {
+      scene.pass_matrix(
+        lengths.split(',').map(length => length.to_int() else panic("no such length"))
+      )
     }
     else => panic("no such arguments")
   }
