@@ -5,7 +5,7 @@
 
 pub module
 
-part forms/hecke, forms/spaces
+part forms/basis, forms/hecke, forms/spaces
 part memory/collection, memory/compaction, memory/marks, series/linear, series/products
 part proofs/history
 part proofs/liveness

@@ -162,6 +162,7 @@ fn Scene.pass_number(edit self, call: Str, argument: Str, value: Int) {
   weight = if argument == "weight" { value } else { 12 }
   level = if argument == "level" { value } else { 1 }
   match call {
+    "basis" => _ = @stack.basis(2, if argument == "precision" { value } else { 0 })
     "hecke" => _ = @stack.hecke(@older, index, weight, level)
     "hecke_matrix" => _ = @stack.hecke_matrix(@stack.list([]), index, weight, level)
     else => panic("no such call")
