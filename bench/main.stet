@@ -1,4 +1,4 @@
-// Times the collector and the arithmetic on large inputs.
+// Times the collector, the arithmetic and the calls on forms on large inputs.
 
 import onepass { Stack }
 import random
@@ -6,10 +6,11 @@ import random
 const terms = 1_000_000
 const steps = 10_000_000
 
-fn timed<T: Owned, E>(title: Str, work: fn() -> T fails E) fails E {
+fn timed<T: Owned, E>(title: Str, work: fn() -> T fails E) -> T fails E {
   start = Clock.monotonic()
-  _ = work()
+  answer = work()
   Console.print("{title.pad_end(52)}{(Clock.monotonic() - start).ms()} ms")
+  answer
 }
 
 fn time_arithmetic(prime: Int) {
@@ -18,9 +19,9 @@ fn time_arithmetic(prime: Int) {
   right = stack.series_by(terms, _ => rng.below(prime))
 
   Console.print("{terms.with_commas()} terms modulo {prime}")
-  timed("  a first product", () => stack.multiply(left, right))
-  timed("  another", () => stack.multiply(right, left))
-  timed("  an inverse", () => stack.inverse(left))
+  _ = timed("  a first product", () => stack.multiply(left, right))
+  _ = timed("  another", () => stack.multiply(right, left))
+  _ = timed("  an inverse", () => stack.inverse(left))
   timed("  100 sums, with their collections", () => {
     start = stack.mark()
     var sum = [left]
@@ -40,6 +41,14 @@ fn time_arithmetic(prime: Int) {
       }
     })
   }
+}
+
+fn time_forms(weight: Int, precision: Size) {
+  var stack = Stack.new(1_000_000_007)
+  Console.print("Weight {weight.with_commas()} to {precision.with_commas()} terms")
+  basis = timed("  its basis", () => stack.basis(weight, precision))
+  matrix = timed("  its T_2 matrix", () => stack.hecke_matrix(basis, 2, weight))
+  _ = timed("  its polynomial", () => stack.characteristic_polynomial(matrix))
 }
 
 // Each step makes a number that dies, one that lives, and a link in a chain.
@@ -65,6 +74,8 @@ fn main() {
     time_arithmetic(prime)
   }
 
+  time_forms(480, 50_000)
+  time_forms(6000, 1001)
   time_chain("collected once", false)
   time_chain("collected automatically", true)
 }
