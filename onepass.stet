@@ -83,7 +83,7 @@ pub unique type Stack {
   claim every method { @prime() == (old self).prime() and @policy == old @policy }
   // A call that's given no mark only adds to the stack, even if it collects its own temporaries.
   claim every pub method except [mark, collect, collect_if_due, finish, finish_all, discard] {
-    @frames == old @frames and @keeps_words(old self, old @height)
+    @only_adds_to(old self)
   }
 
 pub data NotPrime { modulus: Int }

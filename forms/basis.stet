@@ -7,7 +7,14 @@ part of onepass
 // the whole space's dimension.
 pub fn Stack.basis(edit self, weight: Int, precision: Size, cusp_only: Bool = false) -> Ref
     fails Undetermined {
+  // It fails exactly if Δ^precision times some form has this weight, since that would look like 0.
+  spec rest = weight - 12 * precision
+
+  claim fails == (rest >= 0 and rest % 2 == 0 and rest != 2)
   claim if fails { identical(self, old self) }
+  claim if succeeds and @is_sound() {
+    @holds(result) and has_no_debris(@heap(), old @height, [result])
+  }
 
   (first, dimension) = (Int(cusp_only), dimension_of(weight))
   if precision < dimension { fail Undetermined {} }
@@ -19,6 +26,11 @@ pub fn Stack.basis(edit self, weight: Int, precision: Size, cusp_only: Bool = fa
 
   // The later forms are already reduced, so one combination clears all of a form's later pivots.
   for row in reverse 0..forms.size - 1 {
+    invariant @is_open(start)
+      and @base(start) == old @height
+      and @keeps_words(old self, old @height)
+    invariant every depth in 0..start.depth { @frames[depth] == (old @frames)[depth] }
+
     excesses = @coefficients(forms[row])[first + row + 1..dimension]
     factors = [1] + excesses.map(excess => @field.subtract(0, excess))
     forms[row] = @combination(@spans(forms[row..]), factors, precision)
@@ -35,12 +47,18 @@ fn dimension_of(weight: Int) -> Int {
 // Form i starts with q^i. The first is E4^a or E4^a E6, and each of the rest has Δ in place of one
 // more E4³. It adds nothing else to the stack.
 fn Stack.triangular_basis(edit self, weight: Int, precision: Size) -> List<Ref> {
+  claim @only_adds_to(old self)
+
   start = @mark()
   e4 = @eisenstein_series(4, 240, precision)
   var forms: List<Ref> = [@first_form(e4, weight)]
   if dimension_of(weight) > 1 {
     ratio = @delta_over_cube(e4)
-    for _ in 1..dimension_of(weight) { forms.push(@multiply(forms[forms.size - 1], ratio)) }
+    for _ in 1..dimension_of(weight) {
+      invariant @keeps_words(old self, old @height)
+
+      forms.push(@multiply(forms[forms.size - 1], ratio))
+    }
   }
 
   @finish_all(start, edit forms)
@@ -48,6 +66,8 @@ fn Stack.triangular_basis(edit self, weight: Int, precision: Size) -> List<Ref> 
 }
 
 fn Stack.first_form(edit self, e4: Ref, weight: Int) -> Ref {
+  claim @only_adds_to(old self)
+
   if weight % 4 == 0 { return @power(e4, weight / 4) }
 
   start = @mark()
@@ -56,6 +76,8 @@ fn Stack.first_form(edit self, e4: Ref, weight: Int) -> Ref {
 }
 
 fn Stack.delta_over_cube(edit self, e4: Ref) -> Ref {
+  claim @only_adds_to(old self)
+
   start = @mark()
   delta = @shift(@power(@jacobi_series(@size(e4) - 1), 8), 1)
   ratio = @divide(delta, @power(e4, 3)) catch _ { panic("E4 starts with 1") }
@@ -64,6 +86,8 @@ fn Stack.delta_over_cube(edit self, e4: Ref) -> Ref {
 
 // 1 + factor Σ σ(n) q^n, where σ(n) adds up the divisors of n, each to the power weight - 1.
 fn Stack.eisenstein_series(edit self, weight: Int, factor: Int, precision: Size) -> Ref {
+  claim @only_adds_to(old self)
+
   @push(precision, (field, _, edit terms) => {
     terms.fill(0)
     terms[0] = 1
@@ -78,6 +102,8 @@ fn Stack.eisenstein_series(edit self, weight: Int, factor: Int, precision: Size)
 
 // ∏ (1 - q^n)³, which by Jacobi's identity is Σ (-1)^n (2n + 1) q^(n(n + 1)/2).
 fn Stack.jacobi_series(edit self, precision: Size) -> Ref {
+  claim @only_adds_to(old self)
+
   @push(precision, (field, _, edit terms) => {
     terms.fill(0)
     for n in 0..=(2 * precision).isqrt() {

@@ -7,6 +7,11 @@ part of onepass
 // is the series' divided by n, rounded up. T_1 gives the same object.
 pub fn Stack.hecke(edit self, series: Ref, index: Index, weight: Weight, level: Level = 1) -> Ref {
   claim (old self).holds_kind(series, :series)
+  claim if index == 1 { result == series and identical(self, old self) }
+  claim if index > 1 {
+    @has_added(old self, result)
+      and @height == old @height + (old self).size(series).ceil_div(index) + 2
+  }
 
   known = @coefficients(series).size
   if index == 1 { return series }
@@ -30,17 +35,30 @@ pub fn Stack.hecke_matrix(
 ) -> Ref fails Undetermined | OutsideSpan {
   claim (old self).holds_kind(list, :list)
   claim if fails { identical(self, old self) }
+  claim if succeeds {
+    count = (old self).size(list)
+    @has_added(old self, result) and @height == old @height + count * (4 * count + 3) + 2
+  }
 
   operator = Operator.new(@field, index, weight, level)
   matrix = hecke_rows(@field, operator, rows_of(@spans(@items(list)), @words))
 
   var rows = List<Ref>()
-  for values in matrix { rows.push(@number_list(values)) }
+  for at, values in matrix {
+    invariant @only_adds_to(old self) and @height == old @height + at * (4 * matrix.size + 2)
+
+    rows.push(@number_list(values))
+  }
+
   @list(rows)
 }
 
 // Every image has the same precision, so one Echelon does for them all.
 fn hecke_rows(field: Field, operator: Operator, forms: [[Int]]) -> List<List<Int>> {
+  claim if succeeds {
+    result.size == forms.size and every row in result { row.size == forms.size }
+  }
+
   precision = forms.map(form => form.size).min() else 0
   var image = List.filled(operator.precision(precision), 0)
   echelon = independent_echelon(field, forms, image.size)
@@ -54,8 +72,8 @@ fn hecke_rows(field: Field, operator: Operator, forms: [[Int]]) -> List<List<Int
 // each row is a list of as many numbers as there are rows.
 pub fn Stack.characteristic_polynomial(edit self, matrix: Ref) -> Ref {
   claim (old self).holds_kind(matrix, :list)
+  claim @has_added(old self, result)
 
   rows = @items(matrix).map(row => @items(row).map(number => @value(number)))
-  if rows.any(row => row.size != rows.size) { panic("wrong shape: that matrix isn't square") }
   @number_list(characteristic.polynomial(@field, rows.map(row => row[..])))
 }

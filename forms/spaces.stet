@@ -25,7 +25,7 @@ pub OutsideSpan is Shown {
 // member's first nonzero coefficient is 1, the others have 0 at that exponent, and those exponents
 // rise. A member that equals a given series is that same object: the first, if there are several.
 pub fn Stack.echelon_form(edit self, list: Ref) -> Ref {
-  claim (old self).holds_kind(list, :list)
+  claim (old self).holds_kind(list, :list) and @has_added(old self, result)
 
   given = @items(list)
   spans = @spans(given)
@@ -40,6 +40,8 @@ pub fn Stack.echelon_form(edit self, list: Ref) -> Ref {
 
   var members = List<Ref>()
   for member in echelon.members {
+    invariant @only_adds_to(old self)
+
     // Every given series is in the span, so its coefficients at the pivots decide all the rest.
     same = given.first_where(series => {
       @size(series) == precision and echelon.has_pivots_of(member, @coefficients(series))
@@ -57,6 +59,9 @@ pub fn Stack.coordinates(edit self, series: Ref, list: Ref) -> Ref
     fails Undetermined | OutsideSpan {
   claim (old self).holds_kind(series, :series) and (old self).holds_kind(list, :list)
   claim if fails { identical(self, old self) }
+  claim if succeeds {
+    @has_added(old self, result) and @height == old @height + 4 * (old self).size(list) + 2
+  }
 
   (target, rows) = (@coefficients(series), rows_of(@spans(@items(list)), @words))
   precision = min(target.size, rows.map(row => row.size).min() else target.size)
@@ -79,13 +84,23 @@ fn exact_factors(take fit: Fit) -> List<Int> fails OutsideSpan {
 }
 
 fn Stack.number_list(edit self, values: [Int]) -> Ref {
+  claim @only_adds_to(old self) and @has_added(old self, result)
+  claim @height == old @height + 4 * values.size + 2
+
   var numbers = List<Ref>()
-  for value in values { numbers.push(@number(value)) }
+  for at, value in values {
+    invariant @only_adds_to(old self) and @height == old @height + 3 * at
+
+    numbers.push(@number(value))
+  }
+
   @list(numbers)
 }
 
 // Makes the sum of each series times its factor.
 fn Stack.combination(edit self, spans: [Span], factors: [Int], precision: Size) -> Ref {
+  claim @only_adds_to(old self)
+
   @push(precision, (field, older, edit out) => {
     combine(field, rows_of(spans, older), factors, 0, edit out)
   })

@@ -160,6 +160,11 @@ pub spec fn Stack.keeps_below(self, before: Stack, start: Mark) -> Bool {
     and every depth in 0..start.depth { @frames.get(depth) == before.frames.get(depth) }
 }
 
+// Every word that was on the stack still is, where it was and unchanged, and so is every open mark.
+spec fn Stack.only_adds_to(self, before: Stack) -> Bool {
+  @frames == before.frames and @keeps_words(before, before.height)
+}
+
 spec fn Stack.keeps_words(self, before: Stack, count: Int) -> Bool {
   @height >= count
     and every address in 0..count { @words.get(address) == before.words.get(address) }

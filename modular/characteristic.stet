@@ -10,7 +10,7 @@ import ./termwise
 
 // Returns det(xI - M), constant term first.
 pub fn polynomial(field: Field, matrix: [[Int]]) -> List<Int> {
-  require matrix.all(row => row.size == matrix.size)
+  if matrix.any(row => row.size != matrix.size) { panic("wrong shape: that matrix isn't square") }
 
   var chains = Chains { field, echelon: Echelon.new(field) }, product: List<Int> = [1]
   for unit in 0..matrix.size {
@@ -28,6 +28,8 @@ type Chains { field: Field, echelon: Echelon, vectors: List<List<Int>> = [] }
 fn Chains.add(edit self, matrix: [[Int]], take first: List<Int>) -> List<Int> {
   start = @vectors.size
   var vector = first
+
+  // allow(may-not-terminate): no more vectors can be independent than each has terms.
   loop {
     if @echelon.add(@vectors.map(earlier => earlier[..]), vector) is some(factors) {
       return factors[start..].map(factor => @field.subtract(0, factor)) + [1]

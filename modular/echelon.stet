@@ -42,6 +42,8 @@ pub fn Echelon.new(field: Field) -> Echelon { Echelon { field } }
 
 // Only reads as many terms of each row as the target has.
 pub fn Echelon.fit(self, rows: [[Int]], target: [Int]) -> Fit {
+  claim result.factors.size == rows.size
+
   var factors = List.filled(rows.size, 0)
   for member in @members {
     termwise.add_multiple(@field, member.factors, target[member.pivot], edit factors)
