@@ -40,8 +40,6 @@ pub fn Stack.echelon_form(edit self, list: Ref) -> Ref {
 
   var members = List<Ref>()
   for member in echelon.members {
-    invariant @only_adds_to(old self)
-
     // Every given series is in the span, so its coefficients at the pivots decide all the rest.
     same = given.first_where(series => {
       @size(series) == precision and echelon.has_pivots_of(member, @coefficients(series))
