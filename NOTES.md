@@ -27,7 +27,5 @@
 - The first power of a series is that same object, and not a copy.
 - Each part of an answer about forms is a new, separate object, even an empty list or a number that's there twice. The exceptions are T_1 of a series, and an echelon member that equals a given series.
 - A call on forms checks all its arguments first. So misuse stops the program even if the list is empty, the index is 1, or the call would have failed anyway.
-- A Hecke matrix's level is 1 by default, as the operator's is.
-- A basis collects its debris by my policy as it goes. The other five calls on forms make none. Their working tables are off the stack, so `height` doesn't count them, and are freed when the call ends.
 - Freed words are kept for reuse, and go back to the system when the Stack is dropped. So is the scratch space for products, but that's also freed when the stack's room doubles and is more than twice as large as it. `height` doesn't count the scratch space.
 - Arithmetic on long series may use several cores, and its answers don't depend on how many. A collection never does.

@@ -1,6 +1,6 @@
 # onepass
 
-A Stet package for long power series modulo a prime, with a collector for the temporaries that they leave behind.
+A Stet package for long power series modulo a prime, with a collector for the temporaries that they leave behind. It also has spaces of modular forms, and their Hecke operators.
 
 Immutable numbers, lists and series live on one stack, where an object can only point at older ones. A routine marks a starting point, and later names its results. One downward scan finds all that they need, with no marking stack, and that slides down over the debris.
 
@@ -41,6 +41,7 @@ demo/main.stet works out Ramanujan's Δ in two ways: `stet build demo/main.stet 
 | Read one | `kind`, `size`, `value`, `item`, `coefficients` |
 | Do arithmetic on series | `add`, `subtract`, `scale`, `multiply`, `power`, `inverse`, `divide`, `truncate` |
 | Apply an operator | `shift` (times q^k), `dilate` (V), `decimate` (U), `theta` (q d/dq) |
+| Work with a space of forms | `basis`, `echelon_form`, `coordinates`, `hecke`, `hecke_matrix`, `characteristic_polynomial` |
 | Name a starting point | `mark()` |
 | Collect now | `collect(start, edit results)` |
 | Collect if it's worth it | `collect_if_due(start, edit results)` |
@@ -54,6 +55,47 @@ demo/main.stet works out Ramanujan's Δ in two ways: `stet build demo/main.stet 
   - Stet lets test code say `copy stack`, though it never copies one unasked. Don't do that in your tests, since the two can't tell their Refs and marks apart.
 - **A series has a precision,** which is how many coefficients it has. The later ones are unknown, and not zero, so pad a polynomial with zeros. A sum, product or quotient has the lower of its operands' precisions.
 - **By default a collection is due** once the area is twice the size that the last one left it, and at least 32,768 words. To choose, write `Stack.new(prime, Policy { growth_factor: 1.5, min_words: 0 })`.
+
+## Spaces of forms
+
+This takes the cusp forms of weight 24 from their basis to the polynomial of T_2:
+
+```stet
+var stack = Stack.new(1_000_000_007)
+forms = stack.basis(24, 5, cusp_only: true)           // [0, 1, 0, 195660, 12080128] and [0, 0, 1, -48, 1080]
+matrix = stack.hecke_matrix(forms, 2, 24)             // [[0, 20468736], [1, 1080]]
+polynomial = stack.characteristic_polynomial(matrix)  // [-20468736, -1080, 1]
+constant = stack.value(stack.item(polynomial, 0))     // 979531271, the residue of -20468736
+```
+
+These calls work for every prime. Their lists, numbers and series are objects on the stack, so make a list with `stack.list([f, g])`.
+
+| Call | Gives |
+|-|-|
+| `basis(weight, precision, cusp_only = false)` | The echelon basis of the level one forms with integer coefficients, modulo the prime. The cusp forms are all but its first member. An odd or negative weight, or 2, has none. |
+| `echelon_form(list)` | The reduced echelon basis of a list's span, to its lowest precision. A member that equals a given series, in precision too, is that same object: the first, if there are several. |
+| `coordinates(series, list)` | The numbers that combine the list into the series, to the lowest precision among them all. |
+| `hecke(series, index, weight, level = 1)` | T_n of the series, whose precision is divided by n and rounded up. T_1 gives the same object. |
+| `hecke_matrix(list, index, weight, level = 1)` | A list of rows. Row i is the coordinates of T_n of the ith series, once all are cut to their lowest precision. |
+| `characteristic_polynomial(matrix)` | det(xI - M), constant term first. |
+
+- **A Hecke matrix needs a precision of at least n (d - 1) + 1** for T_n on a `basis`. Here d is the dimension of the whole space, even for its cusp forms: it's k/12 rounded down, plus one unless the weight k is 2 modulo 12. For any other independent list, it needs n e + 1, where q^e starts the last member of its echelon form.
+- **Agreement to a low precision doesn't prove that two forms are equal.** Coordinates only say that the known coefficients match, and only modulo the prime. The whole space's basis matches any series at all to d terms, so at a matrix's least precision even the wrong weight gives an answer. Ask for more terms, so that such a mistake can show. Two level one forms that you know to have the same weight are congruent once their first d coefficients are. Other levels need Sturm's bound.
+- **Each call leaves only its answer,** and one that fails leaves nothing. Your Refs stay good, and your marks stay as they were. `basis` collects its debris by your policy as it goes. The others make none, and their working tables are off the stack, where `height` doesn't count them: a few words for each entry of a matrix, and one series.
+- **Misuse stops the program:** a stale Ref, one for another prime, an object of the wrong kind, a matrix that isn't square, or an argument out of range. A Hecke operator's index is from 1 to 1,000,000,000, and its weight and level are at least 1.
+
+There are two failures. `Undetermined` means that a basis' precision is below the whole space's dimension, or that a list isn't independent to the working precision. `OutsideSpan` has the lowest `exponent` e such that no combination matches through q^e. A matrix fails as its first failing row would.
+
+```stet
+matrix = stack.hecke_matrix(forms, 2, 24) catch e {
+  match e {
+    Undetermined(_) => Console.print("That needs more terms, or fewer series.")
+    OutsideSpan(failure) => Console.print("T_2 leaves the span at q^{failure.exponent}.")
+  }
+
+  return
+}
+```
 
 ## Several stacks
 
@@ -87,12 +129,22 @@ bench/session.stet is a reading group's working session, run modulo each of 691,
 | The same modulo 1,000,000,007 and 2^63 - 25 | 9 and 16 ms |
 | Collecting 30,000,000 small objects, of which two thirds live | 160 ms |
 
+On a slower Xeon with four cores, modulo 1,000,000,007:
+
+| Job | Time |
+|-|-|
+| `basis(480, 50_000)`, which is the session's 41 forms | 100 ms, where the session's own code takes 300 ms |
+| Weight 6,000 to 1,001 terms: its basis, T_2 matrix and polynomial | 130, 280 and 400 ms |
+| The same for weight 24,000 to 4,001 terms | 17, 28 and 44 s |
+
 ## What's proved, and what's tested
 
 The proofs are about calls that return, and take each Ref and mark to be from the stack that's given it or from one for another prime. `stet prove --list-claims` lists the claims, memory/collection.stet says what a collection has to do, and proofs/ has the arguments.
 
 Proved:
-- **Nothing below the starting point is moved or changed** by collecting, finishing or discarding. Making an object or doing arithmetic changes nothing that was already on the stack.
+- **Nothing below the starting point is moved or changed** by collecting, finishing or discarding. Making an object, doing arithmetic or working with forms changes nothing that was already on the stack, and leaves the open marks as they were.
+- **A call on forms that fails changes nothing.** `basis` fails exactly when the precision is below the whole space's dimension.
+- **`hecke`, `coordinates` and `hecke_matrix` raise the height by just the size that their answer should have,** and T_1 changes nothing.
 - **`collect_if_due` collects exactly when** the area isn't empty, has at least `min_words`, and has grown by the factor from the size recorded for its mark. Otherwise it changes nothing. That record starts at 0, each collection from that mark sets it to the size that it left, and no other call changes it. The factor and `min_words` are always those given to `Stack.new`.
 - **A closed mark never opens again.**
 - **No Ref is good, and no mark is open, on two stacks with different primes.**
@@ -103,6 +155,7 @@ Proved, provided that the arithmetic has never given a negative coefficient, whi
 - **A collection keeps the results and all that they lead to,** in their order, and gives back a good Ref for each good result.
 - **It frees all the rest** of the area.
 - **Shared parts stay shared, and separate objects stay separate.** An object is on the stack at most once, and two good Refs are equal exactly if they're to the same object.
+- **`basis` leaves nothing but its answer.**
 - **The scan and the slide never panic,** given good results. That they come to an end is only tested.
 
 The arithmetic is **not proved exact.** Only these parts of it are proved:
@@ -112,6 +165,8 @@ The arithmetic is **not proved exact.** Only these parts of it are proved:
 
 Only tested:
 - **The rest of the arithmetic,** including the coefficients that `series` and `series_by` store. Rounding a float to an Int, multiplying by a scalar, and reducing and multiplying in floats have `tested claim`s, which the tests try on a sample of their calls. The bounds for whole products and transforms are argued in comments, and tested at their limits. The answers are compared with plain sums for primes of every width, and at a million terms with products' values at a point and with Ramanujan's congruences. Quotients are checked at a point up to 70,001 terms.
+- **The answers about forms, and when coordinates or a matrix fail.** That coordinates rebuild the series is checked on every call, with the same arithmetic that found them. That they're the only ones is tested by trying every combination, for small primes. The operator, echelon forms, bases and polynomials are compared with plain versions, for primes from 2 to 2^63 - 25. test/forms.stet checks weight 6,000 against the trace formula and the Eisenstein eigenvalue, and bases of a million terms.
+- **No answer depends on an unknown coefficient, and an answer's parts are new and separate.** The tests also check that `echelon_form` and `characteristic_polynomial` leave only their answers, and that `basis` follows the policy.
 - **Nothing below the starting point is read.** The collector is only given the slice above it. A test fills the rest with nonsense, and ends random areas in each of the five ways.
 - **The answers don't depend on the number of cores.** test/cores.sh compares 1, 2, 3, 4 and 7.
 - **Moving or lending a stack keeps its Refs good and its marks open.** A test puts one through random runs of moves.
@@ -123,4 +178,4 @@ The compiler is also what refuses a copy of a Stack, which is a `unique type`. t
 
 Only reading memory/compaction.stet shows that a single scan finds what's live. If anything has to move, the live objects above the highest gap are walked once more, to mend their pointers before the slide.
 
-Checked at run time: that a Ref is for this prime, that one that's read or is a collection's result above the starting point is good, that an object is of the right kind, and that a mark is open. test/misuse.sh makes each mistake on each call.
+Checked at run time: that a Ref is for this prime, that one that's read or is a collection's result above the starting point is good, that an object is of the right kind, that a mark is open, that a matrix is square, and that an index, a weight and a level are in range. test/misuse.sh makes each mistake on each call.
