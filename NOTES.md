@@ -1,5 +1,8 @@
 # Notes
 
+## Open questions
+- **Is it all right that `cancel_and_divide` sometimes refuses a precision that both series have?** The ticket allows any up to the lower of the two, but canceling uses up known terms. With E4 Δ and Δ to 10 terms, the quotient's tenth coefficient depends on their eleventh, which are unknown. Padding with zeros would satisfy rule 14, and still not give E4. So rule 12 wins, and the call fails as undetermined just where an unknown coefficient could change its outcome. That includes precision 0 if the dividend is all zeros and ends too soon to rule out a pole, as with [0] over [0, 0, 1].
+
 ## Rules that must always hold
 1. Nothing below my starting point is read or moved.
 2. My results, and all that they point at, come through a collection with every coefficient unchanged.
@@ -14,6 +17,8 @@
 11. Coordinates rebuild my series exactly to the working precision, and are the only ones that do.
 12. No answer depends on an unknown coefficient.
 13. Each call on forms leaves only its answer on the stack, and one that fails leaves nothing. My Refs stay good, and my marks stay as they were.
+14. The quotient from `cancel_and_divide`, times the divisor, is the dividend, to the precision that I asked for.
+15. `cancel_and_divide` leaves only its answer on the stack, and nothing if it fails. My Refs stay good, and my marks stay as they were.
 
 ## Other rules
 - A number is a residue modulo the stack's prime.
@@ -23,7 +28,8 @@
 - A mark that has never been collected counts as having kept nothing, so its first automatic collection waits only for `min_words`. An explicit `collect` counts as its last collection too.
 - A result that's older than the starting point is handed back as it is, even if it's stale, since checking that would read it. `collect_if_due` doesn't check its results at all unless it collects.
 - Kept objects keep their order, and a Ref stays good if its object didn't have to move.
-- A product's precision isn't raised when a factor starts with zeros. There are no negative exponents, so dividing by a series with no constant term fails, even if the quotient would be a power series.
+- A product's precision isn't raised when a factor starts with zeros. There are no negative exponents. `divide` fails if the divisor has no constant term, even if the quotient would be a power series.
+- A pole that the known coefficients show is reported at any precision that both series have, even one that would be too high for a quotient.
 - The first power of a series is that same object, and not a copy.
 - Each part of an answer about forms is a new, separate object, even an empty list or a number that's there twice. The exceptions are T_1 of a series, and an echelon member that equals a given series.
 - A call on forms checks all its arguments first. So misuse stops the program even if the list is empty, the index is 1, or the call would have failed anyway.
