@@ -6,7 +6,8 @@
 pub module
 
 part forms/basis, forms/hecke, forms/spaces
-part memory/collection, memory/compaction, memory/marks, series/linear, series/products
+part memory/collection, memory/compaction, memory/marks
+part series/canceling, series/linear, series/products
 part proofs/history
 part proofs/liveness
 part proofs/marking

@@ -8,7 +8,7 @@ pub data Undetermined {}
 
 pub Undetermined is Shown {
   fn text(self) -> Text {
-    "undetermined: the series aren't independent to this precision"
+    "undetermined: too few terms are known, or the series aren't independent to this precision"
   }
 }
 

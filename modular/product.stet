@@ -1,4 +1,4 @@
-// Exact products and inverses of power series over any Field. This chooses the method.
+// Exact products, inverses and quotients of power series over any Field. This chooses the method.
 
 import ./cyclic { Convolver, Operand, min_size, size_for }
 import ./field { Field }
@@ -98,6 +98,16 @@ pub fn Multiplier.invert(edit self, terms: [Int], edit out: [Int]) {
 
   for edit term in error { term = @field.subtract(0, term) }
   @multiply(out[..known], error, edit out[known..])
+}
+
+// Sets `out` to the first coefficients of the quotient by a series with a nonzero constant term.
+pub fn Multiplier.divide(edit self, dividend: [Int], divisor: [Int], edit out: [Int]) {
+  require dividend.size >= out.size, divisor.size >= out.size
+
+  if out.is_empty() { return }
+  var inverse = List.filled(out.size, 0)
+  @invert(divisor[..out.size], edit inverse)
+  @multiply(dividend, inverse, edit out)
 }
 
 // Small or scarce terms need fewer helper primes. Most series soon show that they have neither, and

@@ -1,0 +1,42 @@
+// Division by a series that may start with zeros, as a cusp form does.
+
+part of onepass
+
+// The order is how many places the dividend starts before the divisor.
+pub data Pole { order: Size }
+
+pub Pole is Shown {
+  fn text(self) -> Text { "the quotient has a pole of order {@order}" }
+}
+
+// Cancels from both series the power of q that the divisor starts with, and returns their quotient
+// to this precision. It's undetermined if either series has a lower precision, or the divisor is
+// all zeros. Otherwise it's a pole if the dividend starts first. Canceling uses up known terms, so
+// it's also undetermined if too few are left: dividing by Δ can take one more than the precision.
+pub fn Stack.cancel_and_divide(edit self, dividend: Ref, divisor: Ref, precision: Size) -> Ref
+    fails Undetermined | Pole {
+  (a, b) = (@payload(dividend, :series), @payload(divisor, :series))
+  (a_start, b_start) = starts_for_quotient(a.of(@words), b.of(@words), precision)
+  zeros = a_start - b_start
+  @push_product(precision, (edit multiplier, older, edit out) => {
+    out[..zeros].fill(0)
+    multiplier.divide(a.of(older)[a_start..], b.of(older)[b_start..], edit out[zeros..])
+  })
+}
+
+// Returns how many leading zeros to skip in each series. The dividend's are only counted as far as
+// they affect the quotient.
+fn starts_for_quotient(dividend: [Int], divisor: [Int], precision: Size) -> (Int, Int)
+    fails Undetermined | Pole {
+  if precision > min(dividend.size, divisor.size) { fail Undetermined {} }
+  canceled = divisor.find_where(term => term != 0) else fail Undetermined {}
+
+  needed = canceled + precision
+  start = dividend.first_items(needed).find_where(term => term != 0) else needed
+  if start < canceled { fail Pole { order: canceled - start } }
+
+  // Each zero that the quotient starts with spares one of the divisor's terms.
+  zeros = start - canceled
+  if dividend.size < needed or divisor.size < needed - zeros { fail Undetermined {} }
+  (start, canceled)
+}
