@@ -1,5 +1,7 @@
-import onepass { NotInvertible, Pole, Stack, Undetermined }
-import ./forms { delta, e4, large_prime, residues }
+import onepass { NotInvertible, Pole, Policy, Ref, Stack, Undetermined }
+import random
+import ../modular/plain
+import ./forms { any_row, delta, e4, large_prime, residues }
 
 fn quotient(
   dividend: [Int],
@@ -86,4 +88,103 @@ test "a dividend that ends too soon to rule out a pole is undetermined" {
   expect quotient([0], [0, 0, 1], 0) fails Undetermined {}
   expect quotient([0, 1], [0, 0, 1], 0) fails Pole { order: 1 }
   expect quotient([0, 0], [0, 0, 1], 0).is_empty()
+}
+
+type Outcome = series(List<Int>) | pole(Int) | undetermined
+
+fn outcome_of(edit stack: Stack, dividend: Ref, divisor: Ref, precision: Size) -> Outcome {
+  answer = stack.cancel_and_divide(dividend, divisor, precision) catch e {
+    return match e {
+      Undetermined(_) => :undetermined
+      Pole(pole) => :pole(pole.order)
+    }
+  }
+
+  :series(copy stack.coefficients(answer))
+}
+
+// Divides two polynomials, whose later terms are all zero, by trying each residue for each term.
+fn plain_outcome(dividend: [Int], divisor: [Int], precision: Size, prime: Int) -> Outcome {
+  start = divisor.find_where(term => term != 0) else panic("the divisor is zero")
+  if dividend.find_where(term => term != 0) is some(first) and first < start {
+    return :pole(start - first)
+  }
+
+  var terms = List.filled(precision, 0)
+  for at in 0..precision {
+    wanted = dividend.get(start + at) else 0
+    while plain.product_term(terms, divisor, start + at, prime) != wanted { terms[at] += 1 }
+  }
+
+  :series(terms)
+}
+
+fn every_row(size: Size, prime: Int) -> List<List<Int>> {
+  List.filled_by(prime.pow(size), code => List.filled_by(size, at => code / prime.pow(at) % prime))
+}
+
+// The outcome that the two series have however they go on, if there is one.
+fn settled_outcome(dividend: [Int], divisor: [Int], precision: Size, prime: Int) -> Outcome {
+  if precision > min(dividend.size, divisor.size) or divisor.all(term => term == 0) {
+    return :undetermined
+  }
+
+  outcome = plain_outcome(dividend, divisor, precision, prime)
+  tails = every_row(divisor.size - 1, prime)
+  is_settled = tails.all(a => {
+    tails.all(b => plain_outcome(dividend + a, divisor + b, precision, prime) == outcome)
+  })
+
+  if is_settled { outcome } else { :undetermined }
+}
+
+test "a short quotient is given exactly if no unknown coefficient could change it" {
+  (prime, longest) = each((2, 4), (3, 3))
+  rows = List.filled_by(longest + 1, size => every_row(size, prime)).flat_map(group => group)
+  var stack = Stack.new(prime)
+  for a in rows {
+    for b in rows {
+      (dividend, divisor) = (stack.series(a), stack.series(b))
+      for precision in 0..=longest {
+        expected = settled_outcome(a, b, precision, prime)
+        expect outcome_of(edit stack, dividend, divisor, precision) == expected
+      }
+    }
+  }
+}
+
+test "a quotient undoes a plain product, and times the divisor is the dividend" (seed: u32) {
+  var rng = random.new(seed)
+  prime = plain.primes[rng.below(plain.primes.size)]
+  (zeros, precision) = (rng.below(20), rng.below(300))
+  factor = any_row(edit rng, precision + rng.below(3), prime)
+  b = List.filled(zeros, 0) + [1 + rng.below(prime - 1)] + any_row(edit rng, precision, prime)
+  a = List.filled_by(zeros + factor.size, at => plain.product_term(factor, b, at, prime))
+
+  answer = quotient(a, b, precision, prime)
+  expect answer == factor[..precision]
+  expect List.filled_by(precision, at => plain.product_term(answer, b, at, prime)) == a[..precision]
+}
+
+test "a quotient leaves only itself, even over freed words, and keeps my Refs and marks" (
+  seed: u32,
+) {
+  var rng = random.new(seed), stack = Stack.new(3, Policy { growth_factor: 1.01, min_words: 0 })
+  (a, b) = (any_row(edit rng, rng.below(7), 3), any_row(edit rng, rng.below(5), 3))
+  outer = stack.mark()
+  (debris, dividend) = (stack.number(1), stack.series(a))
+  (base, inner) = (stack.height, stack.mark())
+  divisor = stack.series(b)
+  closed = stack.mark()
+  _ = stack.series_by(20, _ => 2)
+  stack.discard(closed)
+
+  (height, precision) = (stack.height, rng.below(4))
+  outcome = outcome_of(edit stack, dividend, divisor, precision)
+  expect outcome == settled_outcome(a, b, precision, 3)
+  expect stack.height == height + if outcome is :series(_) { precision + 2 } else { 0 }
+  expect stack.coefficients(dividend) == a and stack.coefficients(divisor) == b
+  expect stack.has(debris) and stack.is_open(inner) and not stack.is_open(closed)
+  stack.discard(inner)
+  expect stack.height == base and stack.is_open(outer)
 }
