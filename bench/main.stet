@@ -22,6 +22,9 @@ fn time_arithmetic(prime: Int) {
   _ = timed("  a first product", () => stack.multiply(left, right))
   _ = timed("  another", () => stack.multiply(right, left))
   _ = timed("  an inverse", () => stack.inverse(left))
+  _ = timed("  a quotient", () => stack.divide(right, left))
+  (dividend, divisor) = (stack.shift(right, 1), stack.shift(left, 1))
+  _ = timed("  the same, canceling q", () => stack.cancel_and_divide(dividend, divisor, terms))
   timed("  100 sums, with their collections", () => {
     start = stack.mark()
     var sum = [left]

@@ -79,6 +79,12 @@ fn check_quotient(prime: Int, precision: Size, terms: Terms) {
   if not is_product(stack, divisor, quotient, dividend, 2 + rng.below(prime - 2)) {
     panic("a long quotient is wrong")
   }
+
+  canceled =
+    stack.cancel_and_divide(stack.shift(dividend, 8), stack.shift(divisor, 5), precision + 3)
+  if stack.coefficients(canceled) != [0, 0, 0] + stack.coefficients(quotient) {
+    panic("canceling changed a long quotient")
+  }
 }
 
 // Euler's series ∏ (1 - q^n), by the pentagonal number theorem.

@@ -53,8 +53,10 @@ for call in hecke hecke_matrix; do
   expect_panic range "$call" level=0 Level
 done
 
-"$folder/misuse" range basis precision=0
-expect_panic range basis precision=-1 Size
+for call in basis cancel; do
+  "$folder/misuse" range "$call" precision=0
+  expect_panic range "$call" precision=-1 Size
+done
 
 "$folder/misuse" shape polynomial 2,2
 for lengths in 0 2 1,1 3,3 1,2 2,1 2,3; do

@@ -30,6 +30,7 @@ fn print_answers(prime: Int, precision: Size) {
     stack.power(a, 5),
     stack.inverse(sparse),
     stack.divide(a, b),
+    stack.cancel_and_divide(stack.shift(a, 1), stack.shift(b, 1), precision),
   ]
 
   for index, answer in answers {

@@ -28,6 +28,8 @@ table RefCall      | needs: Kind? {
   multiply_by      | :series
   divide           | :series
   divide_by        | :series
+  cancel           | :series
+  cancel_by        | :series
   scale            | :series
   power            | :series
   inverse          | :series
@@ -129,6 +131,9 @@ fn Scene.pass_ref(edit self, call: RefCall, object: Ref) {
     :multiply_by => _ = @stack.multiply(@older, object)
     :divide => _ = @stack.divide(object, @older)
     :divide_by => _ = @stack.divide(@older, object)
+    // The precision is high enough to make these fail, but that mustn't hide the mistake.
+    :cancel => _ = @stack.cancel_and_divide(object, @stack.series([0]), 2) catch _ {}
+    :cancel_by => _ = @stack.cancel_and_divide(@older, object, 2) catch _ {}
     :scale => _ = @stack.scale(object, 2)
     :power => _ = @stack.power(object, 1)
     :inverse => _ = @stack.inverse(object)
@@ -161,8 +166,10 @@ fn Scene.pass_number(edit self, call: Str, argument: Str, value: Int) {
   index = if argument == "index" { value } else { 1 }
   weight = if argument == "weight" { value } else { 12 }
   level = if argument == "level" { value } else { 1 }
+  precision = if argument == "precision" { value } else { 0 }
   match call {
-    "basis" => _ = @stack.basis(2, if argument == "precision" { value } else { 0 })
+    "basis" => _ = @stack.basis(2, precision)
+    "cancel" => _ = @stack.cancel_and_divide(@older, @stack.series([0]), precision) catch _ {}
     "hecke" => _ = @stack.hecke(@older, index, weight, level)
     "hecke_matrix" => _ = @stack.hecke_matrix(@stack.list([]), index, weight, level)
     else => panic("no such call")
