@@ -15,6 +15,28 @@ pub Pole is Shown {
 // it's also undetermined if too few are left: dividing by Δ can take one more than the precision.
 pub fn Stack.cancel_and_divide(edit self, dividend: Ref, divisor: Ref, precision: Size) -> Ref
     fails Undetermined | Pole {
+  spec top = (old self).coefficients(dividend)
+  spec bottom = (old self).coefficients(divisor)
+  spec is_in_range = precision <= min(top.size, bottom.size) and leading_zeros(bottom) < bottom.size
+  spec has_pole = leading_zeros(top) < min(top.size, leading_zeros(bottom))
+
+  claim (old self).holds_kind(dividend, :series) and (old self).holds_kind(divisor, :series)
+  claim succeeds == (is_in_range and not has_pole and precision <= settled_terms(top, bottom))
+  claim if fails {
+    if is_in_range and has_pole {
+      fails Pole(pole) and pole.order == leading_zeros(bottom) - leading_zeros(top)
+    } else {
+      fails Undetermined
+    }
+  }
+
+  claim if fails { identical(self, old self) }
+  claim if succeeds {
+    @has_added(old self, result) and @height == old @height + precision + 2
+  }
+
+  claim if succeeds { @size(result) == precision }
+
   (a, b) = (@payload(dividend, :series), @payload(divisor, :series))
   (a_start, b_start) = starts_for_quotient(a.of(@words), b.of(@words), precision)
   zeros = a_start - b_start
@@ -39,4 +61,12 @@ fn starts_for_quotient(dividend: [Int], divisor: [Int], precision: Size) -> (Int
   zeros = start - canceled
   if dividend.size < needed or divisor.size < needed - zeros { fail Undetermined {} }
   (start, canceled)
+}
+
+spec fn leading_zeros(terms: [Int]) -> Int { terms.find_where(term => term != 0) else terms.size }
+
+// If a and b change by x and y, then a / b changes by about x / b - y a / b². Their unknown terms
+// can't affect any exponent below this.
+spec fn settled_terms(a: [Int], b: [Int]) -> Int {
+  min(a.size - leading_zeros(b), b.size + leading_zeros(a) - 2 * leading_zeros(b))
 }
