@@ -28,8 +28,7 @@
 - A mark that has never been collected counts as having kept nothing, so its first automatic collection waits only for `min_words`. An explicit `collect` counts as its last collection too.
 - A result that's older than the starting point is handed back as it is, even if it's stale, since checking that would read it. `collect_if_due` doesn't check its results at all unless it collects.
 - Kept objects keep their order, and a Ref stays good if its object didn't have to move.
-- A product's precision isn't raised when a factor starts with zeros. There are no negative exponents. `divide` fails if the divisor has no constant term, even if the quotient would be a power series.
-- A pole that the known coefficients show is reported at any precision that both series have, even one that would be too high for a quotient.
+- A product's precision isn't raised when a factor starts with zeros.
 - The first power of a series is that same object, and not a copy.
 - Each part of an answer about forms is a new, separate object, even an empty list or a number that's there twice. The exceptions are T_1 of a series, and an echelon member that equals a given series.
 - A call on forms checks all its arguments first. So misuse stops the program even if the list is empty, the index is 1, or the call would have failed anyway.

@@ -39,7 +39,7 @@ demo/main.stet works out Ramanujan's Δ in two ways: `stet build demo/main.stet 
 |-|-|
 | Make an object | `number(value)`, `list(items)`, `series(coefficients)`, `series_by(precision, f)` |
 | Read one | `kind`, `size`, `value`, `item`, `coefficients` |
-| Do arithmetic on series | `add`, `subtract`, `scale`, `multiply`, `power`, `inverse`, `divide`, `truncate` |
+| Do arithmetic on series | `add`, `subtract`, `scale`, `multiply`, `power`, `inverse`, `divide`, `cancel_and_divide`, `truncate` |
 | Apply an operator | `shift` (times q^k), `dilate` (V), `decimate` (U), `theta` (q d/dq) |
 | Work with a space of forms | `basis`, `echelon_form`, `coordinates`, `hecke`, `hecke_matrix`, `characteristic_polynomial` |
 | Name a starting point | `mark()` |
@@ -53,7 +53,7 @@ demo/main.stet works out Ramanujan's Δ in two ways: `stet build demo/main.stet 
 - **A Stack can't be copied,** and nor can a record or a list that holds one. A program that tries doesn't build. You can return a stack, move it into a record or a list, and lend it for reading or with `edit`, and its Refs and open marks stay good. To undo a piece of work, use a mark and `discard`.
   - Stet may copy a constant, a stored function's arguments or a web page's state, so a Stack can't be kept in those.
   - Stet lets test code say `copy stack`, though it never copies one unasked. Don't do that in your tests, since the two can't tell their Refs and marks apart.
-- **A series has a precision,** which is how many coefficients it has. The later ones are unknown, and not zero, so pad a polynomial with zeros. A sum, product or quotient has the lower of its operands' precisions.
+- **A series has a precision,** which is how many coefficients it has. The later ones are unknown, and not zero, so pad a polynomial with zeros. A sum, a product or a quotient from `divide` has the lower of its operands' precisions.
 - **By default a collection is due** once the area is twice the size that the last one left it, and at least 32,768 words. To choose, write `Stack.new(prime, Policy { growth_factor: 1.5, min_words: 0 })`.
 
 ## Spaces of forms
@@ -96,6 +96,32 @@ matrix = stack.hecke_matrix(forms, 2, 24) catch e {
   return
 }
 ```
+
+## Dividing by a cusp form
+
+`divide` refuses a divisor with no constant term. `cancel_and_divide(dividend, divisor, precision)` first cancels from both series the power of q that the divisor starts with, and gives a new series with exactly that precision. There are no negative exponents, so to get the coefficients of j = E4³ / Δ, ask for q j:
+
+```stet
+var stack = Stack.new(1_000_000_007)
+terms = 4
+e4 = stack.item(stack.basis(4, terms), 0)
+delta = stack.item(stack.basis(12, terms + 1, cusp_only: true), 0)  // Canceling q uses up a term.
+qj = stack.cancel_and_divide(stack.shift(stack.power(e4, 3), 1), delta, terms)
+Console.print("{stack.coefficients(qj)}")  // [1, 744, 196884, 21493760], which are j's from q^-1 on
+```
+
+It works for every prime, and zero means zero modulo the prime. The first of these that applies is its failure:
+
+| If | It fails as |
+|-|-|
+| Either series has a lower precision than you asked for, or the divisor has no nonzero coefficient | `Undetermined` |
+| The dividend has a nonzero coefficient before the divisor's first, even if you asked for precision 0 | `Pole`, whose `order` is how many places earlier the dividend starts |
+| An unknown coefficient could change the quotient, or make it a pole | `Undetermined` |
+
+- **Canceling uses up terms.** If the divisor starts at q^v, then n + v terms of each series are always enough for precision n. So E4 Δ over Δ, with 10 terms of each, gives at most 9 terms of E4. The dividend needs all n + v, and the divisor needs one fewer for each zero that the quotient starts with.
+- **It leaves only its answer,** and nothing if it fails. Your Refs stay good, and your marks stay as they were. The divisor's inverse is kept off the stack, where `height` doesn't count it.
+- **It takes about as long as `divide`** does on series as long as its answer.
+- **Misuse stops the program,** even if the call would have failed: a stale Ref, one for another prime, an object that isn't a series, or a negative precision.
 
 ## Several stacks
 
@@ -145,6 +171,7 @@ Proved:
 - **Nothing below the starting point is moved or changed** by collecting, finishing or discarding. Making an object, doing arithmetic or working with forms changes nothing that was already on the stack, and leaves the open marks as they were.
 - **A call on forms that fails changes nothing.** `basis` fails exactly when the precision is below the whole space's dimension.
 - **`hecke`, `coordinates` and `hecke_matrix` raise the height by just the size that their answer should have,** and T_1 changes nothing.
+- **`cancel_and_divide` fails exactly when and how its section says,** with the right order for a pole, and then changes nothing. Otherwise it adds just one new object, of the size that you asked for. For the table's last row, what's proved is the count of terms that's given below it.
 - **`collect_if_due` collects exactly when** the area isn't empty, has at least `min_words`, and has grown by the factor from the size recorded for its mark. Otherwise it changes nothing. That record starts at 0, each collection from that mark sets it to the size that it left, and no other call changes it. The factor and `min_words` are always those given to `Stack.new`.
 - **A closed mark never opens again.**
 - **No Ref is good, and no mark is open, on two stacks with different primes.**
@@ -165,6 +192,7 @@ The arithmetic is **not proved exact.** Only these parts of it are proved:
 
 Only tested:
 - **The rest of the arithmetic,** including the coefficients that `series` and `series_by` store. Rounding a float to an Int, multiplying by a scalar, and reducing and multiplying in floats have `tested claim`s, which the tests try on a sample of their calls. The bounds for whole products and transforms are argued in comments, and tested at their limits. The answers are compared with plain sums for primes of every width, and at a million terms with products' values at a point and with Ramanujan's congruences. Quotients are checked at a point up to 70,001 terms.
+- **A quotient from `cancel_and_divide`, times the divisor, is the dividend.** That's checked with plain products for primes of every width, and test/cusp.sh compares a million terms with E4. That it refuses just the quotients that an unknown coefficient could change is tested by trying every way that short series could go on, modulo 2 and 3.
 - **The answers about forms, and when coordinates or a matrix fail.** That coordinates rebuild the series is checked on every call, with the same arithmetic that found them. That they're the only ones is tested by trying every combination, for small primes. The operator, echelon forms, bases and polynomials are compared with plain versions, for primes from 2 to 2^63 - 25. test/forms.stet checks weight 6,000 against the trace formula and the Eisenstein eigenvalue, and bases of a million terms.
 - **No answer depends on an unknown coefficient, and an answer's parts are new and separate.** The tests also check that `echelon_form` and `characteristic_polynomial` leave only their answers, and that `basis` follows the policy.
 - **Nothing below the starting point is read.** The collector is only given the slice above it. A test fills the rest with nonsense, and ends random areas in each of the five ways.
@@ -178,4 +206,4 @@ The compiler is also what refuses a copy of a Stack, which is a `unique type`. t
 
 Only reading memory/compaction.stet shows that a single scan finds what's live. If anything has to move, the live objects above the highest gap are walked once more, to mend their pointers before the slide.
 
-Checked at run time: that a Ref is for this prime, that one that's read or is a collection's result above the starting point is good, that an object is of the right kind, that a mark is open, that a matrix is square, and that an index, a weight and a level are in range. test/misuse.sh makes each mistake on each call.
+Checked at run time: that a Ref is for this prime, that one that's read or is a collection's result above the starting point is good, that an object is of the right kind, that a mark is open, that a matrix is square, and that a precision, an index, a weight and a level are in range. test/misuse.sh makes each mistake on each call.

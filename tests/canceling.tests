@@ -44,6 +44,15 @@ test "q j is a series, but j has a pole, and a failure leaves nothing" {
   expect stack.height == height
 }
 
+test "the README's way to the coefficients of j needs one more term of Δ" {
+  var stack = Stack.new(large_prime)
+  dividend = stack.shift(stack.power(stack.item(stack.basis(4, 4), 0), 3), 1)
+  divisor = stack.item(stack.basis(12, 5, cusp_only: true), 0)
+  qj = stack.cancel_and_divide(dividend, divisor, 4)
+  expect "{stack.coefficients(qj)}" == "[1, 744, 196884, 21493760]"
+  expect stack.cancel_and_divide(dividend, stack.truncate(divisor, 4), 4) fails Undetermined {}
+}
+
 test "where the divisor starts depends on the prime" {
   (dividend, divisor) = ([0, 0, 3, 1, 4, 1, 5, 2], [7, 14, 2, 6, 0, 1, 0, 3])
   expect quotient(dividend, divisor, 3, prime: 7) == [5, 3, 0]
