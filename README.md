@@ -165,30 +165,34 @@ On a slower Xeon with four cores, modulo 1,000,000,007:
 
 ## What's proved, and what's tested
 
-The proofs are about calls that return, and take each Ref and mark to be from the stack that's given it or from one for another prime. `stet prove --list-claims` lists the claims, memory/collection.stet says what a collection has to do, and proofs/ has the arguments.
+The collector is proved to keep your results as they were made. **That the arithmetic gives the right coefficients is only tested.** All the proofs share two more limits:
+- They say what's true once a call has answered or failed. That a valid call doesn't panic or run forever is only tested, except where a line below says more.
+- They don't protect you from mixing up two stacks for the same prime (see "Several stacks").
+
+`stet prove --list-claims` lists the claims, memory/collection.stet says what a collection has to do, and proofs/ has the arguments.
 
 Proved:
 - **Nothing below the starting point is moved or changed** by collecting, finishing or discarding. Making an object, doing arithmetic or working with forms changes nothing that was already on the stack, and leaves the open marks as they were.
 - **A call on forms that fails changes nothing.** `basis` fails exactly when the precision is below the whole space's dimension.
-- **`hecke`, `coordinates` and `hecke_matrix` raise the height by just the size that their answer should have,** and T_1 changes nothing.
-- **`cancel_and_divide` fails exactly when and how its section says,** with the right order for a pole, and then changes nothing. Otherwise it adds just one new object, of the size that you asked for. For the table's last row, what's proved is the count of terms that's given below it.
-- **`collect_if_due` collects exactly when** the area isn't empty, has at least `min_words`, and has grown by the factor from the size recorded for its mark. Otherwise it changes nothing. That record starts at 0, each collection from that mark sets it to the size that it left, and no other call changes it. The factor and `min_words` are always those given to `Stack.new`.
+- **`hecke`, `coordinates` and `hecke_matrix` add to the stack exactly the room that their answer needs,** and T_1 changes nothing.
+- **`cancel_and_divide` fails exactly when** one of the first two rows of its table applies, or a series is shorter than "Canceling uses up terms" asks for. It gives the right failure, with the right order for a pole, and changes nothing. Otherwise it adds just one new object, of the size that you asked for. That a multiple of the prime counts as zero is only tested.
+- **`collect_if_due` collects exactly when** the area isn't empty, has at least `min_words`, and has grown by the factor since the last collection from that mark. If there hasn't been one, any growth is enough. When it doesn't collect, it changes nothing. The factor and `min_words` are always those given to `Stack.new`.
 - **A closed mark never opens again.**
 - **No Ref is good, and no mark is open, on two stacks with different primes.**
 - **A Ref that `has` rejects never gives an answer,** whether it's read, put in a list or used in arithmetic.
 
-Proved, provided that the arithmetic has never given a negative coefficient, which is only tested:
+Proved, provided that no series was ever stored with a negative coefficient, which is only tested. A *good* Ref is one that `has` accepts.
 - **A good Ref reads what its object was made with,** however many collections there have been, and so never another object's data. That covers its kind, its size, a number's value, a series' coefficients and which objects a list's items are.
 - **A collection keeps the results and all that they lead to,** in their order, and gives back a good Ref for each good result.
 - **It frees all the rest** of the area.
 - **Shared parts stay shared, and separate objects stay separate.** An object is on the stack at most once, and two good Refs are equal exactly if they're to the same object.
 - **`basis` leaves nothing but its answer.**
-- **The scan and the slide never panic,** given good results. That they come to an end is only tested.
+- **The scan and the slide never panic,** if each result is a good Ref.
 
-The arithmetic is **not proved exact.** Only these parts of it are proved:
-- The sum, difference and product of two residues, and the residue of an Int, as `number` takes it.
-- A wide number's residue comes out exactly from its low 64 bits, if its quotient by the prime is right to within one.
-- The float that estimates that quotient for a multiple by a prepared scalar is right to within a thousandth. That's stated in floats, and isn't joined to the line above.
+Of the arithmetic, only these small parts are proved:
+- `number` stores its value modulo the prime.
+- The plain sum, difference and product of two single residues are exact. But `scale` and `multiply` work out their products by quicker methods, which use floats.
+- Two steps of those methods are right, each taken by itself. One estimates a quotient by the prime, and the other gets the exact remainder from a good estimate. That they're exact together is only tested.
 
 Only tested:
 - **The rest of the arithmetic,** including the coefficients that `series` and `series_by` store. Rounding a float to an Int, multiplying by a scalar, and reducing and multiplying in floats have `tested claim`s, which the tests try on a sample of their calls. The bounds for whole products and transforms are argued in comments, and tested at their limits. The answers are compared with plain sums for primes of every width, and at a million terms with products' values at a point and with Ramanujan's congruences. Quotients are checked at a point up to 70,001 terms.
@@ -206,4 +210,7 @@ The compiler is also what refuses a copy of a Stack, which is a `unique type`. t
 
 Only reading memory/compaction.stet shows that a single scan finds what's live. If anything has to move, the live objects above the highest gap are walked once more, to mend their pointers before the slide.
 
-Checked at run time: that a Ref is for this prime, that one that's read or is a collection's result above the starting point is good, that an object is of the right kind, that a mark is open, that a matrix is square, and that a precision, an index, a weight and a level are in range. test/misuse.sh makes each mistake on each call.
+Checked at run time, and tested by test/misuse.sh, which makes each mistake on each call:
+- A Ref that's read is good, is for this prime, and is to the right kind of object.
+- A collection's results are for this prime, and those above the starting point are good. `collect_if_due` only checks them when it collects, so a stale one can go unnoticed in a small run.
+- A mark is open, a matrix is square, and a precision, an index, a weight and a level are in range.
