@@ -165,7 +165,7 @@ On a slower Xeon with four cores, modulo 1,000,000,007:
 
 ## What's proved, and what's tested
 
-The collector is proved to keep your results as they were made. **That the arithmetic gives the right coefficients is only tested.** All the proofs share two more limits:
+The collector is proved to keep your results as they were made, if no stored coefficient is negative. **That the arithmetic gives the right coefficients is only tested.** All the proofs share two more limits:
 - They say what's true once a call has answered or failed. That a valid call doesn't panic or run forever is only tested, except where a line below says more.
 - They don't protect you from mixing up two stacks for the same prime (see "Several stacks").
 
