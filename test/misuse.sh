@@ -6,15 +6,17 @@ folder=$(mktemp -d)
 trap 'rm -r "$folder"' EXIT
 stet build tests/misuse/main.stet -o "$folder/misuse"
 
-# Takes the program's three arguments, and what the panic has to say.
+# Takes what the panic has to say, and then the program's arguments.
 expect_panic() {
-  if "$folder/misuse" "$1" "$2" "$3" 2>"$folder/log"; then
-    echo "$1 $2 $3 wasn't stopped"
+  message=$1
+  shift
+  if "$folder/misuse" "$@" 2>"$folder/log"; then
+    echo "$* wasn't stopped"
     exit 1
   fi
 
-  if ! grep -q "$4" "$folder/log"; then
-    echo "$1 $2 $3 was stopped for another reason: $(cat "$folder/log")"
+  if ! grep -q "$message" "$folder/log"; then
+    echo "$* was stopped for another reason: $(cat "$folder/log")"
     exit 1
   fi
 }
@@ -25,21 +27,21 @@ mark_calls=$("$folder/misuse" calls mark)
 
 for call in ${ref_calls:?}; do
   "$folder/misuse" ref "$call" none
-  expect_panic ref "$call" stale "stale Ref"
-  expect_panic ref "$call" other-prime "wrong stack"
-  expect_panic ref "$call" other-prime-older "wrong stack"
+  expect_panic "stale Ref" ref "$call" stale
+  expect_panic "wrong stack" ref "$call" other-prime
+  expect_panic "wrong stack" ref "$call" other-prime-older
 done
 
 for call in ${kind_calls:?}; do
   if [ "$call" = power ]; then reason="require @kind"; else reason="wrong kind"; fi
-  expect_panic ref "$call" next-kind "$reason"
-  expect_panic ref "$call" previous-kind "$reason"
+  expect_panic "$reason" ref "$call" next-kind
+  expect_panic "$reason" ref "$call" previous-kind
 done
 
 for call in ${mark_calls:?}; do
   "$folder/misuse" mark "$call" none
-  expect_panic mark "$call" closed is_open
-  expect_panic mark "$call" other-prime is_open
+  expect_panic is_open mark "$call" closed
+  expect_panic is_open mark "$call" other-prime
 done
 
 for call in hecke hecke_matrix; do
@@ -47,18 +49,33 @@ for call in hecke hecke_matrix; do
     "$folder/misuse" range "$call" "$setting"
   done
 
-  expect_panic range "$call" index=0 Index
-  expect_panic range "$call" index=1000000001 Index
-  expect_panic range "$call" weight=0 Weight
-  expect_panic range "$call" level=0 Level
+  expect_panic Index range "$call" index=0
+  expect_panic Index range "$call" index=1000000001
+  expect_panic Weight range "$call" weight=0
+  expect_panic Level range "$call" level=0
+done
+
+# The numbers are the prime, the index, the weight and the level.
+theta_squared=1,4,4,0,4,8,0,0,4,4,8,0,0,8,0,0
+for index in 1 3 5; do
+  expect_panic Weight hecke "1000000007,$index,1,4" "$theta_squared"
+done
+
+expect_panic Weight hecke_matrix 1000000007,3,1,4 "$theta_squared"
+expect_panic Weight hecke_matrix 1000000007,2,3,1 ""
+for prime in 1000000007 2; do
+  for level in 1 2; do
+    "$folder/misuse" hecke "$prime,2,4,$level" 1,2,3,4,5
+    expect_panic Weight hecke "$prime,2,3,$level" 1,2,3,4,5
+  done
 done
 
 for call in basis cancel; do
   "$folder/misuse" range "$call" precision=0
-  expect_panic range "$call" precision=-1 Size
+  expect_panic Size range "$call" precision=-1
 done
 
 "$folder/misuse" shape polynomial 2,2
 for lengths in 0 2 1,1 3,3 1,2 2,1 2,3; do
-  expect_panic shape polynomial "$lengths" "wrong shape"
+  expect_panic "wrong shape" shape polynomial "$lengths"
 done

@@ -4,6 +4,7 @@
 //     misuse mark CALL MISTAKE
 //     misuse range CALL ARGUMENT=VALUE
 //     misuse shape polynomial ROW_LENGTH,ROW_LENGTH,…
+//     misuse hecke | hecke_matrix PRIME,INDEX,WEIGHT,LEVEL "TERM,TERM,… TERM,TERM,… …"
 //     misuse calls ref | mark | kind    lists the calls that take a Ref, a mark, or only one kind
 
 import onepass { Kind, Mark, Policy, Ref, Stack }
@@ -193,6 +194,21 @@ fn Scene.end(edit self, call: MarkCall, start: Mark, answer: Ref) {
   }
 }
 
+fn apply_hecke(call: Str, settings: [Int], forms: [List<Int>]) {
+  [prime, index, weight, level] = settings else panic("no such settings")
+  var stack = Stack.new(prime)
+  series = forms.map(terms => stack.series(terms))
+  match call {
+    "hecke" => _ = stack.hecke(series[0], index, weight, level)
+    "hecke_matrix" => _ = stack.hecke_matrix(stack.list(series), index, weight, level) catch _ {}
+    else => panic("no such call")
+  }
+}
+
+fn parse_numbers(text: Str) -> List<Int> {
+  text.split(',').map(number => number.to_int() else panic("no such number"))
+}
+
 fn main() {
   var scene = Scene.new(101)
   match Env.args().map(argument => argument.utf8_lossy()) {
@@ -215,10 +231,9 @@ fn main() {
       (argument, value) = setting.cut('=')
       scene.pass_number(name, argument, value?.to_int() else panic("no such value"))
     }
-    ["shape", "polynomial", lengths] => {
-      scene.pass_matrix(
-        lengths.split(',').map(length => length.to_int() else panic("no such length"))
-      )
+    ["shape", "polynomial", lengths] => scene.pass_matrix(parse_numbers(lengths))
+    [name, settings, forms] if name is "hecke" | "hecke_matrix" => {
+      apply_hecke(name, parse_numbers(settings), forms.words().map(parse_numbers))
     }
     else => panic("no such arguments")
   }
