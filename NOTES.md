@@ -19,6 +19,7 @@
 13. Each call on forms leaves only its answer on the stack, and one that fails leaves nothing. My Refs stay good, and my marks stay as they were.
 14. The quotient from `cancel_and_divide`, times the divisor, is the dividend, to the precision that I asked for.
 15. `cancel_and_divide` leaves only its answer on the stack, and nothing if it fails. My Refs stay good, and my marks stay as they were.
+16. `hecke` and `hecke_matrix` never answer for an odd weight.
 
 ## Other rules
 - A number is a residue modulo the stack's prime.

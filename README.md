@@ -82,7 +82,7 @@ These calls work for every prime. Their lists, numbers and series are objects on
 - **A Hecke matrix needs a precision of at least n (d - 1) + 1** for T_n on a `basis`. Here d is the dimension of the whole space, even for its cusp forms: it's k/12 rounded down, plus one unless the weight k is 2 modulo 12. For any other independent list, it needs n e + 1, where q^e starts the last member of its echelon form.
 - **Agreement to a low precision doesn't prove that two forms are equal.** Coordinates only say that the known coefficients match, and only modulo the prime. The whole space's basis matches any series at all to d terms, so at a matrix's least precision even the wrong weight gives an answer. Ask for more terms, so that such a mistake can show. Two level one forms that you know to have the same weight are congruent once their first d coefficients are. Other levels need Sturm's bound.
 - **Each call leaves only its answer,** and one that fails leaves nothing. Your Refs stay good, and your marks stay as they were. `basis` collects its debris by your policy as it goes. The others make none, and their working tables are off the stack, where `height` doesn't count them: a few words for each entry of a matrix, and one series.
-- **Misuse stops the program:** a stale Ref, one for another prime, an object of the wrong kind, a matrix that isn't square, or an argument out of range. A Hecke operator's index is from 1 to 1,000,000,000, and its weight and level are at least 1.
+- **Misuse stops the program:** a stale Ref, one for another prime, an object of the wrong kind, a matrix that isn't square, or an argument out of range. A Hecke operator's index is from 1 to 1,000,000,000, its weight is even and at least 2, and its level is at least 1.
 
 There are two failures. `Undetermined` means that a basis' precision is below the whole space's dimension, or that a list isn't independent to the working precision. `OutsideSpan` has the lowest `exponent` e such that no combination matches through q^e. A matrix fails as its first failing row would.
 

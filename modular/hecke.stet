@@ -1,9 +1,9 @@
-// The Hecke operator T_n, on a series' coefficients.
+// The Hecke operator T_n for the trivial character, on a series' coefficients.
 
 import ./field { Field }
 
 pub type Index = Int where 1 <= it <= 1_000_000_000
-pub type Weight = Int where it >= 1
+pub type Weight = Int where it >= 2 and it % 2 == 0  // An odd one needs another character.
 pub type Level = Int where it >= 1
 
 // It keeps the index's divisors, so that they're found once for a whole list of series.

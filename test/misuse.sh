@@ -45,14 +45,16 @@ for call in ${mark_calls:?}; do
 done
 
 for call in hecke hecke_matrix; do
-  for setting in index=1 index=1000000000 weight=1 level=1; do
+  for setting in index=1 index=1000000000 weight=2 level=1; do
     "$folder/misuse" range "$call" "$setting"
   done
 
   expect_panic Index range "$call" index=0
   expect_panic Index range "$call" index=1000000001
-  expect_panic Weight range "$call" weight=0
   expect_panic Level range "$call" level=0
+  for weight in -2 -1 0 1 3 9223372036854775807; do
+    expect_panic Weight range "$call" "weight=$weight"
+  done
 done
 
 # The numbers are the prime, the index, the weight and the level.

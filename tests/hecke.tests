@@ -11,17 +11,23 @@ test "Δ and E4 are eigenforms" {
   expect stack.coefficients(of_e4) == [252, 60_480, 544_320]
 }
 
+test "the cusp form of weight 2 and level 11 is an eigenform" {
+  var stack = Stack.new(large_prime)
+  image = stack.hecke(stack.series([0, 1, -2, -1, 2, 1, 2, -2, 0, -2, -2, 1]), 2, 2, level: 11)
+  expect stack.coefficients(image) == residues([0, -2, 4, 2, -4, -2])
+}
+
 test "a divisor that shares a factor with the level is left out" {
   var stack = Stack.new(large_prime)
   f = stack.series([1, 2, 3, 4, 5])
-  (at_one, at_two) = (stack.hecke(f, 2, 3), stack.hecke(f, 2, 3, level: 2))
-  expect stack.coefficients(at_one) == [5, 3, 13] and stack.coefficients(at_two) == [1, 3, 5]
+  (at_one, at_two) = (stack.hecke(f, 2, 4), stack.hecke(f, 2, 4, level: 2))
+  expect stack.coefficients(at_one) == [9, 3, 21] and stack.coefficients(at_two) == [1, 3, 5]
 }
 
 test "a Hecke operator is the plain one, and only T_1 gives the same object" (seed: u32) {
   var rng = random.new(seed)
   prime = plain.primes[rng.below(plain.primes.size)]
-  (index, weight, level) = (1 + rng.below(18), 1 + rng.below(6), 1 + rng.below(12))
+  (index, weight, level) = (1 + rng.below(18), 2 + 2 * rng.below(6), 1 + rng.below(12))
   terms = List.filled_by(rng.below(400), _ => rng.below(prime))
 
   var stack = Stack.new(prime)
@@ -34,16 +40,19 @@ test "a Hecke operator is the plain one, and only T_1 gives the same object" (se
 }
 
 test "the index, weight and level may be as large as they're allowed" {
-  var stack = Stack.new(11)
+  var stack = Stack.new(13)
   f = stack.series([1, 2, 3])
 
-  // 10^9 has 100 divisors. The largest Int is coprime to them, and is 7 modulo 10, so as a weight
-  // it gives sixth powers modulo 11. Their sum is (1 + 2^6 + … + 2^54) (1 + 5^6 + … + 5^54), or 0.
-  counted = stack.hecke(f, 1_000_000_000, 1, Int.max_value())
-  summed = stack.hecke(f, 1_000_000_000, Int.max_value())
-  doubled = stack.hecke(f, 2, Int.max_value())
-  expect stack.coefficients(counted) == [100 % 11] and stack.coefficients(summed) == [0]
-  expect stack.coefficients(doubled) == [(1 + 64) % 11, 3]
+  // The divisors of 10^9 add up to 2,497,558,338, and the largest Int is coprime to them.
+  sum = stack.hecke(f, 1_000_000_000, 2, Int.max_value())
+  expect stack.coefficients(sum) == [2_497_558_338 % 13]
+
+  // The largest weight is 6 modulo 12, so it gives fifth powers modulo 13. Their sum is
+  // (1 + 2^5 + … + 2^45) (1 + 5^5 + … + 5^45), or 1.
+  sum_of_powers = stack.hecke(f, 1_000_000_000, Int.max_value() - 1)
+  doubled = stack.hecke(f, 2, Int.max_value() - 1)
+  expect stack.coefficients(sum_of_powers) == [1]
+  expect stack.coefficients(doubled) == [(1 + 32) % 13, 3]
 }
 
 test "T_2 acts on E4³ and Δ, but not on E4³ alone" {
@@ -68,14 +77,14 @@ test "an empty list has a new, empty Hecke matrix" {
 test "a matrix fails as its first failing row does, though a later row would fail sooner" {
   var stack = Stack.new(7)
   list = series_list(edit stack, [[1, 0, 0, 0, 0, 0, 1], [0, 1, 0, 0, 1, 0, 0]])
-  expect stack.hecke_matrix(list, 2, 1, level: 2) fails OutsideSpan { exponent: 3 }
+  expect stack.hecke_matrix(list, 2, 2, level: 2) fails OutsideSpan { exponent: 3 }
 }
 
 test "a longer series is cut before its image is taken" {
   var stack = Stack.new(7)
   list = series_list(edit stack, [[1, 0, 0], [0, 1, 3, 0, 5, 0, 6]])
-  matrix = stack.hecke_matrix(list, 2, 3)
-  expect matrix_in(stack, matrix) == [[5, 0], [0, 3]]
+  matrix = stack.hecke_matrix(list, 2, 4)
+  expect matrix_in(stack, matrix) == [[2, 0], [0, 3]]
 }
 
 type Outcome = rows(List<List<Int>>) | undetermined | outside_span(Int)
@@ -93,7 +102,7 @@ test "a Hecke matrix is the coordinates of each image in turn" (seed: u32) {
   var rng = random.new(seed)
   prime = plain.primes[rng.below(plain.primes.size)]
   (count, index, weight, level) =
-    (rng.below(5), 1 + rng.below(6), 1 + rng.below(6), 1 + rng.below(6))
+    (rng.below(5), 1 + rng.below(6), 2 + 2 * rng.below(6), 1 + rng.below(6))
 
   // That's about the least precision that could do, so all three outcomes are common.
   size = max(0, index * (count - 1)) + rng.below(2 * index + 1)
