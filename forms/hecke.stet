@@ -7,7 +7,6 @@ part of onepass
 // Its precision is the series' divided by n, rounded up. T_1 gives the same object.
 pub fn Stack.hecke(edit self, series: Ref, index: Index, weight: Weight, level: Level = 1) -> Ref {
   claim (old self).holds_kind(series, :series)
-  claim allows_trivial_character(weight)
   claim if index == 1 { result == series and identical(self, old self) }
   claim if index > 1 {
     @has_added(old self, result)
@@ -35,7 +34,6 @@ pub fn Stack.hecke_matrix(
   level: Level = 1,
 ) -> Ref fails Undetermined | OutsideSpan {
   claim (old self).holds_kind(list, :list)
-  claim allows_trivial_character(weight)
   claim if fails { identical(self, old self) }
   claim if succeeds {
     count = (old self).size(list)
@@ -54,9 +52,6 @@ pub fn Stack.hecke_matrix(
 
   @list(rows)
 }
-
-// The character χ of a nonzero form of weight k has χ(-1) = (-1)^k.
-spec fn allows_trivial_character(weight: Int) -> Bool { weight % 2 == 0 }
 
 // Every image has the same precision, so one Echelon does for them all.
 fn hecke_rows(field: Field, operator: Operator, forms: [[Int]]) -> List<List<Int>> {

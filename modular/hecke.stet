@@ -3,8 +3,10 @@
 import ./field { Field }
 
 pub type Index = Int where 1 <= it <= 1_000_000_000
-pub type Weight = Int where it >= 2 and it % 2 == 0  // An odd one needs another character.
 pub type Level = Int where it >= 1
+
+// A nonzero form of weight k has χ(-1) = (-1)^k, so an odd weight rules out the trivial character.
+pub type Weight = Int where it >= 2 and it % 2 == 0
 
 // It keeps the index's divisors, so that they're found once for a whole list of series.
 pub type Operator { field: Field, index: Index, divisors: List<Divisor> }
