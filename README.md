@@ -75,7 +75,7 @@ These calls work for every prime. Their lists, numbers and series are objects on
 | `basis(weight, precision, cusp_only = false)` | The echelon basis of the level one forms with integer coefficients, modulo the prime. The cusp forms are all but its first member. An odd or negative weight, or 2, has none. |
 | `echelon_form(list)` | The reduced echelon basis of a list's span, to its lowest precision. A member that equals a given series, in precision too, is that same object: the first, if there are several. |
 | `coordinates(series, list)` | The numbers that combine the list into the series, to the lowest precision among them all. |
-| `hecke(series, index, weight, level = 1)` | T_n of the series, whose precision is divided by n and rounded up. T_1 gives the same object. |
+| `hecke(series, index, weight, level = 1)` | T_n of the series, for the trivial character. The precision is divided by n and rounded up. T_1 gives the same object. |
 | `hecke_matrix(list, index, weight, level = 1)` | A list of rows. Row i is the coordinates of T_n of the ith series, once all are cut to their lowest precision. |
 | `characteristic_polynomial(matrix)` | det(xI - M), constant term first. |
 
@@ -94,6 +94,37 @@ matrix = stack.hecke_matrix(forms, 2, 24) catch e {
   }
 
   return
+}
+```
+
+### Characters
+
+If f has the coefficients a(0), a(1), …, then in weight k the mth coefficient of T_n f is
+
+    Σ d^(k-1) a(mn/d²), over each d that divides both m and n and is coprime to the level.
+
+**`hecke` and `hecke_matrix` both use that formula, which assumes the trivial character.** An odd weight needs another character, so it stops the program. In an even weight they can't notice another character, and give no warning. For instance, [0, 1, 1, 2, 3, 5, 2, 6, 5] has weight 2, level 5 and χ(2) = -1. Its T_2 is [0, 1, 1, 2, 3], but `hecke` gives [0, 1, 5, 2, 7].
+
+For a prime p and a character χ, in an odd or even weight, work out T_p f as U_p f + χ(p) p^(k-1) V_p f. Give χ(p) as an Int modulo the stack's prime. It's 0 if p divides the level.
+
+```stet
+// Returns T_p f for a prime p, where `chi` is χ(p).
+fn hecke_with_character(edit stack: Stack, f: Ref, p: Size, weight: Int, chi: Int) -> Ref {
+  start = stack.mark()
+  power = stack.power(stack.series([p]), weight - 1)  // As an Int, p^(k-1) could overflow.
+  factor = stack.scale(power, chi)
+  u = stack.decimate(f, p)
+  v = stack.dilate(stack.truncate(f, stack.size(u).ceil_div(p)), p)  // The sum needs no more of f.
+  stack.finish(start, stack.add(u, stack.scale(v, stack.coefficients(factor)[0])))
+}
+
+fn main() {
+  var stack = Stack.new(1_000_000_007)
+  theta_squared = stack.series([1, 4, 4, 0, 4, 8, 0, 0, 4, 4, 8, 0, 0, 8, 0, 0])
+  t3 = hecke_with_character(edit stack, theta_squared, 3, 1, -1)
+  t5 = hecke_with_character(edit stack, theta_squared, 5, 1, 1)
+  Console.print("{stack.coefficients(t3)}")  // [0, 0, 0, 0, 0, 0]
+  Console.print("{stack.coefficients(t5)}")  // [2, 8, 8, 0]
 }
 ```
 
