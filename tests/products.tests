@@ -54,6 +54,17 @@ test "a series with no constant term is refused, and nothing changes" {
   expect stack.height == height
 }
 
+test "a good dividend is refused just when its divisor has no constant term" {
+  var stack = Stack.new(1_000_000_007)
+  (dividend, divisor) = (stack.series([1, 2, 3]), stack.series([0, 1, 2][..each(0, 3)]))
+  height = stack.height
+  expect stack.divide(dividend, divisor) fails NotInvertible {}
+  expect stack.height == height
+
+  quotient = stack.divide(dividend, stack.series([1, 1, 2]))
+  expect stack.coefficients(quotient) == [1, 1, 0]
+}
+
 test "the inverse of 1 - q - q^2 has the Fibonacci numbers" {
   var stack = Stack.new(101)
   precision = each(1..=9)

@@ -29,6 +29,8 @@ table RefCall      | needs: Kind? {
   multiply_by      | :series
   divide           | :series
   divide_by        | :series
+  over_cusp_form   | :series
+  over_empty       | :series
   cancel           | :series
   cancel_by        | :series
   scale            | :series
@@ -84,14 +86,14 @@ fn Scene.ref_for(edit self, kind: Kind, mistake: Str) -> Ref {
       forgotten
     }
     "other-prime" => {
-      var other = Scene.new(103)
+      var other = Scene.new(5)
       _ = @make(kind)
       other.make(kind)
     }
     "other-prime-older" => {
       // `collect_if_due` only looks at its results if there's something to collect.
       _ = @make(kind)
-      Scene.new(103).older
+      Scene.new(5).older
     }
     "next-kind" => @make(Kind.all[(Int(kind) + 1) % 3])
     "previous-kind" => @make(Kind.all[(Int(kind) + 2) % 3])
@@ -102,7 +104,7 @@ fn Scene.ref_for(edit self, kind: Kind, mistake: Str) -> Ref {
 fn Scene.mark_for(edit self, mistake: Str) -> Mark {
   match mistake {
     "none" => @start
-    "other-prime" => Scene.new(103).start
+    "other-prime" => Scene.new(5).start
     "closed" => {
       _ = @stack.finish(@start, @older)
       _ = @stack.mark()
@@ -132,6 +134,9 @@ fn Scene.pass_ref(edit self, call: RefCall, object: Ref) {
     :multiply_by => _ = @stack.multiply(@older, object)
     :divide => _ = @stack.divide(object, @older)
     :divide_by => _ = @stack.divide(@older, object)
+    // These divisors aren't invertible, but that mustn't hide the mistake.
+    :over_cusp_form => _ = @stack.divide(object, @stack.series([0, 1, 2])) catch _ {}
+    :over_empty => _ = @stack.divide(object, @stack.series([])) catch _ {}
     // The precision is high enough to make these fail, but that mustn't hide the mistake.
     :cancel => _ = @stack.cancel_and_divide(object, @stack.series([0]), 2) catch _ {}
     :cancel_by => _ = @stack.cancel_and_divide(@older, object, 2) catch _ {}
@@ -210,7 +215,7 @@ fn parse_numbers(text: Str) -> List<Int> {
 }
 
 fn main() {
-  var scene = Scene.new(101)
+  var scene = Scene.new(1_000_000_007)
   match Env.args().map(argument => argument.utf8_lossy()) {
     ["calls", "ref"] => for call in RefCall.all { Console.print(call.name) }
     ["calls", "mark"] => for call in MarkCall.all { Console.print(call.name) }
