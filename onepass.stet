@@ -305,6 +305,14 @@ pub spec fn Stack.holds_kind(self, object: Ref, kind: Kind) -> Bool {
   @holds(object) and if @is_sound() { @original(object).kind == kind }
 }
 
+// The Ref is good, and its object was made as a list of nothing but series.
+pub spec fn Stack.holds_series_list(self, list: Ref) -> Bool {
+  @holds_kind(list, :list)
+    and if @is_sound() {
+      every stamp in @original(list).values { @history.original(stamp).kind == :series }
+    }
+}
+
 // The Ref is good, and is to a new object.
 pub spec fn Stack.has_added(self, before: Stack, object: Ref) -> Bool {
   @holds(object) and object.stamp < before.last_stamp

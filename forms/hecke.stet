@@ -33,7 +33,7 @@ pub fn Stack.hecke_matrix(
   weight: Weight,
   level: Level = 1,
 ) -> Ref fails Undetermined | OutsideSpan {
-  claim (old self).holds_kind(list, :list)
+  claim (old self).holds_series_list(list)
   claim if fails { identical(self, old self) }
   claim if succeeds {
     count = (old self).size(list)

@@ -55,7 +55,7 @@ pub fn Stack.echelon_form(edit self, list: Ref) -> Ref {
 // them all. They have to be independent to that precision, so there's never a second answer.
 pub fn Stack.coordinates(edit self, series: Ref, list: Ref) -> Ref
     fails Undetermined | OutsideSpan {
-  claim (old self).holds_kind(series, :series) and (old self).holds_kind(list, :list)
+  claim (old self).holds_kind(series, :series) and (old self).holds_series_list(list)
   claim if fails { identical(self, old self) }
   claim if succeeds {
     @has_added(old self, result) and @height == old @height + 4 * (old self).size(list) + 2

@@ -54,8 +54,7 @@ pub fn Stack.inverse(edit self, series: Ref) -> Ref fails NotInvertible {
 
 // The quotient has the lower of the two precisions.
 pub fn Stack.divide(edit self, dividend: Ref, divisor: Ref) -> Ref fails NotInvertible {
-  claim (old self).holds_kind(divisor, :series)
-  claim if succeeds { (old self).holds(dividend) }
+  claim (old self).holds_kind(dividend, :series) and (old self).holds_kind(divisor, :series)
 
   // Failing later would leave a mark open.
   if not @is_invertible(divisor) { fail NotInvertible {} }
