@@ -20,6 +20,7 @@
 14. The quotient from `cancel_and_divide`, times the divisor, is the dividend, to the precision that I asked for.
 15. `cancel_and_divide` leaves only its answer on the stack, and nothing if it fails. My Refs stay good, and my marks stay as they were.
 16. `hecke` and `hecke_matrix` never answer for an odd weight.
+17. A failure that I can catch never hides a stale Ref, one for another prime, or an object of the wrong kind.
 
 ## Other rules
 - A number is a residue modulo the stack's prime.
@@ -32,6 +33,6 @@
 - A product's precision isn't raised when a factor starts with zeros.
 - The first power of a series is that same object, and not a copy.
 - Each part of an answer about forms is a new, separate object, even an empty list or a number that's there twice. The exceptions are T_1 of a series, and an echelon member that equals a given series.
-- A call on forms checks all its arguments first. So misuse stops the program even if the list is empty, the index is 1, or the call would have failed anyway.
+- A call on forms checks all its arguments first. So misuse stops the program even if the list is empty or the index is 1.
 - Freed words are kept for reuse, and go back to the system when the Stack is dropped. So is the scratch space for products, but that's also freed when the stack's room doubles and is more than twice as large as it. `height` doesn't count the scratch space.
 - Arithmetic on long series may use several cores, and its answers don't depend on how many. A collection never does.

@@ -50,6 +50,7 @@ demo/main.stet works out Ramanujan's Δ in two ways: `stet build demo/main.stet 
 
 - **Name all that you still need as a result.** A collection updates those Refs. Any other Ref to an object above the starting point may go stale, and using a stale Ref panics. `has(ref)` asks first.
 - **Refs and marks are only for the stack that made them.** A stack for another prime panics if it's given one. One for the same prime can't tell (see "Several stacks").
+- **A failure never hides misuse.** In every call that takes a Ref and can fail, a stale Ref, one for another prime, an object of the wrong kind or an argument out of range stops the program, even if the call would have failed anyway.
 - **A Stack can't be copied,** and nor can a record or a list that holds one. A program that tries doesn't build. You can return a stack, move it into a record or a list, and lend it for reading or with `edit`, and its Refs and open marks stay good. To undo a piece of work, use a mark and `discard`.
   - Stet may copy a constant, a stored function's arguments or a web page's state, so a Stack can't be kept in those.
   - Stet lets test code say `copy stack`, though it never copies one unasked. Don't do that in your tests, since the two can't tell their Refs and marks apart.
@@ -210,13 +211,14 @@ Proved:
 - **`collect_if_due` collects exactly when** the area isn't empty, has at least `min_words`, and has grown by the factor since the last collection from that mark. If there hasn't been one, any growth is enough. When it doesn't collect, it changes nothing. The factor and `min_words` are always those given to `Stack.new`.
 - **A closed mark never opens again.**
 - **No Ref is good, and no mark is open, on two stacks with different primes.**
-- **A Ref that `has` rejects never gives an answer,** whether it's read, put in a list or used in arithmetic.
+- **A Ref that `has` rejects never gives an answer,** whether it's read, put in a list or used in arithmetic. Nor does it give a failure that you could catch.
 
 Proved, provided that no series was ever stored with a negative coefficient, which is only tested. A *good* Ref is one that `has` accepts.
 - **A good Ref reads what its object was made with,** however many collections there have been, and so never another object's data. That covers its kind, its size, a number's value, a series' coefficients and which objects a list's items are.
 - **A collection keeps the results and all that they lead to,** in their order, and gives back a good Ref for each good result.
 - **It frees all the rest** of the area.
 - **Shared parts stay shared, and separate objects stay separate.** An object is on the stack at most once, and two good Refs are equal exactly if they're to the same object.
+- **A failure never hides an object of the wrong kind,** even as a list's item. The calls that take a Ref and can fail are `inverse`, `divide`, `cancel_and_divide`, `coordinates` and `hecke_matrix`.
 - **`basis` leaves nothing but its answer.**
 - **The scan and the slide never panic,** if each result is a good Ref.
 

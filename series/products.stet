@@ -56,11 +56,12 @@ pub fn Stack.inverse(edit self, series: Ref) -> Ref fails NotInvertible {
 pub fn Stack.divide(edit self, dividend: Ref, divisor: Ref) -> Ref fails NotInvertible {
   claim (old self).holds_kind(dividend, :series) and (old self).holds_kind(divisor, :series)
 
-  // Failing later would leave a mark open.
+  // Failing sooner would hide a bad dividend, and failing later would leave a mark open.
+  known = @coefficients(dividend).size
   if not @is_invertible(divisor) { fail NotInvertible {} }
 
   start = @mark()
-  needed = @truncate(divisor, @size(dividend).clamp(1, @size(divisor)))
+  needed = @truncate(divisor, known.clamp(1, @size(divisor)))
   @finish(start, @multiply(dividend, @inverse(needed)))
 }
 
