@@ -33,10 +33,17 @@ for call in ${ref_calls:?}; do
 done
 
 for call in ${kind_calls:?}; do
-  if [ "$call" = power ]; then reason="require @kind"; else reason="wrong kind"; fi
+  case $call in *_power) reason="require @kind" ;; *) reason="wrong kind" ;; esac
   expect_panic "$reason" ref "$call" next-kind
   expect_panic "$reason" ref "$call" previous-kind
 done
+
+for call in square zeroth_power second_power; do
+  expect_panic "wrong kind: that Ref isn't to a series" ref "$call" next-kind
+done
+
+expect_panic "wrong kind: that Ref isn't to a list" ref item previous-kind
+expect_panic "wrong kind: that Ref isn't to a number" ref polynomial_entry previous-kind
 
 for call in ${mark_calls:?}; do
   "$folder/misuse" mark "$call" none

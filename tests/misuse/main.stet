@@ -27,6 +27,7 @@ table RefCall      | needs: Kind? {
   subtract         | :series
   multiply         | :series
   multiply_by      | :series
+  square           | :series
   divide           | :series
   divide_by        | :series
   over_cusp_form   | :series
@@ -34,7 +35,9 @@ table RefCall      | needs: Kind? {
   cancel           | :series
   cancel_by        | :series
   scale            | :series
-  power            | :series
+  zeroth_power     | :series
+  first_power      | :series
+  second_power     | :series
   inverse          | :series
   truncate         | :series
   shift            | :series
@@ -71,7 +74,7 @@ fn Scene.make(edit self, kind: Kind) -> Ref {
   match kind {
     :number => @stack.number(1)
     :list => @stack.list([@item])
-    :series => @stack.series([1])
+    :series => @stack.series([5])
   }
 }
 
@@ -132,6 +135,7 @@ fn Scene.pass_ref(edit self, call: RefCall, object: Ref) {
     :subtract => _ = @stack.subtract(@older, object)
     :multiply => _ = @stack.multiply(object, @older)
     :multiply_by => _ = @stack.multiply(@older, object)
+    :square => _ = @stack.multiply(object, object)
     :divide => _ = @stack.divide(object, @older)
     :divide_by => _ = @stack.divide(@older, object)
     // These divisors aren't invertible, but that mustn't hide the mistake.
@@ -141,7 +145,9 @@ fn Scene.pass_ref(edit self, call: RefCall, object: Ref) {
     :cancel => _ = @stack.cancel_and_divide(object, @stack.series([0]), 2) catch _ {}
     :cancel_by => _ = @stack.cancel_and_divide(@older, object, 2) catch _ {}
     :scale => _ = @stack.scale(object, 2)
-    :power => _ = @stack.power(object, 1)
+    :zeroth_power => _ = @stack.power(object, 0)
+    :first_power => _ = @stack.power(object, 1)
+    :second_power => _ = @stack.power(object, 2)
     :inverse => _ = @stack.inverse(object)
     :truncate => _ = @stack.truncate(object, 1)
     :shift => _ = @stack.shift(object, 1)
