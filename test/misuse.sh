@@ -22,7 +22,6 @@ expect_panic() {
 }
 
 ref_calls=$("$folder/misuse" calls ref)
-kind_calls=$("$folder/misuse" calls kind)
 mark_calls=$("$folder/misuse" calls mark)
 
 for call in ${ref_calls:?}; do
@@ -32,18 +31,19 @@ for call in ${ref_calls:?}; do
   expect_panic "wrong stack" ref "$call" other-prime-older
 done
 
-for call in ${kind_calls:?}; do
-  case $call in *_power) reason="require @kind" ;; *) reason="wrong kind" ;; esac
-  expect_panic "$reason" ref "$call" next-kind
-  expect_panic "$reason" ref "$call" previous-kind
-done
+for kind in number list series; do
+  kind_calls=$("$folder/misuse" calls "$kind")
+  for call in ${kind_calls:?}; do
+    for mistake in next-kind previous-kind; do
+      expect_panic "wrong kind: that Ref isn't to a $kind" ref "$call" "$mistake"
+    done
 
-for call in square zeroth_power second_power; do
-  expect_panic "wrong kind: that Ref isn't to a series" ref "$call" next-kind
+    # A call mustn't take this for a series that's too short.
+    if [ "$kind" != list ]; then
+      expect_panic "wrong kind: that Ref isn't to a $kind" ref "$call" empty-list
+    fi
+  done
 done
-
-expect_panic "wrong kind: that Ref isn't to a list" ref item previous-kind
-expect_panic "wrong kind: that Ref isn't to a number" ref polynomial_entry previous-kind
 
 for call in ${mark_calls:?}; do
   "$folder/misuse" mark "$call" none

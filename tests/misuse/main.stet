@@ -5,7 +5,7 @@
 //     misuse range CALL ARGUMENT=VALUE
 //     misuse shape polynomial ROW_LENGTH,ROW_LENGTH,…
 //     misuse hecke | hecke_matrix PRIME,INDEX,WEIGHT,LEVEL "TERM,TERM,… TERM,TERM,… …"
-//     misuse calls ref | mark | kind    lists the calls that take a Ref, a mark, or only one kind
+//     misuse calls ref | mark | KIND    lists the calls that take a Ref, a mark, or only that kind
 
 import onepass { Kind, Mark, Policy, Ref, Stack }
 
@@ -100,6 +100,7 @@ fn Scene.ref_for(edit self, kind: Kind, mistake: Str) -> Ref {
     }
     "next-kind" => @make(Kind.all[(Int(kind) + 1) % 3])
     "previous-kind" => @make(Kind.all[(Int(kind) + 2) % 3])
+    "empty-list" => @stack.list([])
     else => panic("no such mistake")
   }
 }
@@ -225,8 +226,8 @@ fn main() {
   match Env.args().map(argument => argument.utf8_lossy()) {
     ["calls", "ref"] => for call in RefCall.all { Console.print(call.name) }
     ["calls", "mark"] => for call in MarkCall.all { Console.print(call.name) }
-    ["calls", "kind"] => for call in RefCall.all {
-      if call.needs is not none { Console.print(call.name) }
+    ["calls", kind] => for call in RefCall.all {
+      if call.needs is some(needed) and needed.name == kind { Console.print(call.name) }
     }
     ["ref", name, mistake] => {
       call = RefCall.from_name(name) else panic("no such call")
