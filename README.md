@@ -50,6 +50,7 @@ demo/main.stet works out Ramanujan's Δ in two ways: `stet build demo/main.stet 
 
 - **Name all that you still need as a result.** A collection updates those Refs. Any other Ref to an object above the starting point may go stale, and using a stale Ref panics. `has(ref)` asks first.
 - **Refs and marks are only for the stack that made them.** A stack for another prime panics if it's given one. One for the same prime can't tell (see "Several stacks").
+- **An object of the wrong kind stops the program,** with "wrong kind: that Ref isn't to a series", or "a number" or "a list", whichever the call needed. If a call has two mistakes, you may get either one's message.
 - **A failure never hides misuse.** In every call that takes a Ref and can fail, a stale Ref, one for another prime, an object of the wrong kind or an argument out of range stops the program, even if the call would have failed anyway.
 - **A Stack can't be copied,** and nor can a record or a list that holds one. A program that tries doesn't build. You can return a stack, move it into a record or a list, and lend it for reading or with `edit`, and its Refs and open marks stay good. To undo a piece of work, use a mark and `discard`.
   - Stet may copy a constant, a stored function's arguments or a web page's state, so a Stack can't be kept in those.

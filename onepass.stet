@@ -213,7 +213,7 @@ inline fn Stack.payload(self, object: Ref, kind: Kind) -> Span {
   claim @holds_kind(object, kind)
 
   shape = @shape(object)
-  if not layout.is_kind(shape, kind) { panic("wrong kind: that Ref isn't to a {kind.name}") }
+  if not layout.is_kind(shape, kind) { panic_for_kind(kind) }
 
   size = layout.payload_size(shape)
   Span { start: object.address - size, size }
@@ -239,6 +239,15 @@ inline fn check_prime(prime: Int, object: Ref) {
 
 inline fn check(words: [Int], object: Ref) {
   if not holds(words, object) { panic("stale Ref: its object was moved or freed") }
+}
+
+// A panic's message is printed as it's written, so the kind's name can't be interpolated.
+fn panic_for_kind(needed: Kind) -> never {
+  match needed {
+    :number => panic("wrong kind: that Ref isn't to a number")
+    :list => panic("wrong kind: that Ref isn't to a list")
+    :series => panic("wrong kind: that Ref isn't to a series")
+  }
 }
 
 // Adds a series. `fill` is given the older objects' words, and sets all of the payload, which may

@@ -29,7 +29,8 @@ pub fn Stack.scale(edit self, series: Ref, factor: Int) -> Ref {
 
 // Keeps the first coefficients. It can't raise the precision, since the later ones are unknown.
 pub fn Stack.truncate(edit self, series: Ref, precision: Size) -> Ref {
-  require precision <= @size(series)
+  // Another kind of object is left for `derive` to refuse, with the message for that mistake.
+  require if @kind(series) == :series { precision <= @size(series) }
   claim (old self).holds_kind(series, :series)
 
   @derive(series, precision, (_, terms, edit out) => out.copy_from(terms[..precision]))

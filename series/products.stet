@@ -22,9 +22,11 @@ pub fn Stack.multiply(edit self, left: Ref, right: Ref) -> Ref {
 
 // Any series to the power 0 is 1. For a negative power, take the inverse first.
 pub fn Stack.power(edit self, series: Ref, exponent: Int) -> Ref {
-  require @kind(series) == :series, exponent >= 0
+  require exponent >= 0
+  claim (old self).holds_kind(series, :series)
 
-  if exponent == 0 { return @series_by(@size(series), at => Int(at == 0)) }
+  precision = @coefficients(series).size
+  if exponent == 0 { return @series_by(precision, at => Int(at == 0)) }
 
   start = @mark()
   var power = [series]

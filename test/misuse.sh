@@ -84,6 +84,9 @@ for call in basis cancel; do
   expect_panic Size range "$call" precision=-1
 done
 
+"$folder/misuse" range truncate precision=1
+expect_panic "precision <= @size" range truncate precision=2
+
 "$folder/misuse" shape polynomial 2,2
 for lengths in 0 2 1,1 3,3 1,2 2,1 2,3; do
   expect_panic "wrong shape" shape polynomial "$lengths"

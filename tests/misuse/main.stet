@@ -183,6 +183,7 @@ fn Scene.pass_number(edit self, call: Str, argument: Str, value: Int) {
   match call {
     "basis" => _ = @stack.basis(2, precision)
     "cancel" => _ = @stack.cancel_and_divide(@older, @stack.series([0]), precision) catch _ {}
+    "truncate" => _ = @stack.truncate(@older, precision)
     "hecke" => _ = @stack.hecke(@older, index, weight, level)
     "hecke_matrix" => _ = @stack.hecke_matrix(@stack.list([]), index, weight, level)
     else => panic("no such call")
