@@ -244,7 +244,7 @@ The compiler is also what refuses a copy of a Stack, which is a `unique type`. t
 
 Only reading memory/compaction.stet shows that a single scan finds what's live. If anything has to move, the live objects above the highest gap are walked once more, to mend their pointers before the slide.
 
-Checked at run time, and tested by test/misuse.sh, which makes each mistake on each call:
+Checked at run time, and tested by test/misuse.sh, which makes each mistake on each call and reads the message (slow/release.sh does the same in a release):
 - A Ref that's read is good, is for this prime, and is to the right kind of object.
 - A collection's results are for this prime, and those above the starting point are good. `collect_if_due` only checks them when it collects, so a stale one can go unnoticed in a small run.
-- A mark is open, a matrix is square, and a precision, an index, a weight and a level are in range.
+- A mark is open, a matrix is square, and a precision, an index, a weight and a level are in range. So the Hecke calls never answer for an odd weight.

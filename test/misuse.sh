@@ -4,7 +4,9 @@ set -e
 
 folder=$(mktemp -d)
 trap 'rm -r "$folder"' EXIT
-stet build tests/misuse/main.stet -o "$folder/misuse"
+
+# Any arguments are the stet command to use in place of `build`.
+stet "${@:-build}" tests/misuse/main.stet -o "$folder/misuse"
 
 # Takes what the panic has to say, and then the program's arguments.
 expect_panic() {
