@@ -1,8 +1,5 @@
 # Notes
 
-## Open questions
-- **Is it all right that `cancel_and_divide` sometimes refuses a precision that both series have?** The ticket allows any up to the lower of the two, but canceling uses up known terms. With E4 Δ and Δ to 10 terms, the quotient's tenth coefficient depends on their eleventh, which are unknown. Padding with zeros would satisfy rule 14, and still not give E4. So rule 12 wins, and the call fails as undetermined just where an unknown coefficient could change its outcome. That includes precision 0 if the dividend is all zeros and ends too soon to rule out a pole, as with [0] over [0, 0, 1].
-
 ## Rules that must always hold
 1. Nothing below my starting point is read or moved.
 2. My results, and all that they point at, come through a collection with every coefficient unchanged.
@@ -31,6 +28,7 @@
 - A result that's older than the starting point is handed back as it is, even if it's stale, since checking that would read it. `collect_if_due` doesn't check its results at all unless it collects.
 - Kept objects keep their order, and a Ref stays good if its object didn't have to move.
 - A product's precision isn't raised when a factor starts with zeros.
+- Because of rule 12, `cancel_and_divide` fails as undetermined wherever an unknown coefficient could change its outcome. That's so even at a precision that both series have, for a series over itself, and at precision 0 if the dividend ends too soon to rule out a pole. Its divisor's inverse may be off the stack.
 - The first power of a series is that same object, and not a copy.
 - Each part of an answer about forms is a new, separate object, even an empty list or a number that's there twice. The exceptions are T_1 of a series, and an echelon member that equals a given series.
 - A call on forms checks all its arguments first. So misuse stops the program even if the list is empty or the index is 1.
