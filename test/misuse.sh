@@ -89,6 +89,21 @@ done
 "$folder/misuse" range truncate precision=1
 expect_panic "precision <= @size" range truncate precision=2
 
+for call in dilate decimate; do
+  "$folder/misuse" range "$call" step=1
+  expect_panic "step >= 1" range "$call" step=0
+done
+
+"$folder/misuse" range power exponent=0
+expect_panic "exponent >= 0" range power exponent=-1
+
+"$folder/misuse" range shift places=0
+expect_panic Size range shift places=-1
+
+"$folder/misuse" range item index=0
+expect_panic Index range item index=1
+expect_panic Size range item index=-1
+
 "$folder/misuse" shape polynomial 2,2
 for lengths in 0 2 1,1 3,3 1,2 2,1 2,3; do
   expect_panic "wrong shape" shape polynomial "$lengths"

@@ -49,3 +49,25 @@ test "a result that keeps growing is collected ever more rarely" {
 
   expect collected_at == [1, 2, 4, 8, 16, 32, 64]
 }
+
+test "by default, the first collection waits for 32,768 words" {
+  (debris, is_due, height) = each((12_765, false, 32_767), (12_766, true, 20_000))
+  var stack = Stack.new(1_000_000_007)
+  start = stack.mark()
+  var results = [stack.series_by(19_998, _ => 1)]
+  _ = stack.series_by(debris, _ => 2)
+  expect stack.collect_if_due(start, edit results) == is_due
+  expect stack.height == height
+}
+
+test "by default, a later collection waits for the area to double" {
+  var stack = Stack.new(1_000_000_007)
+  start = stack.mark()
+  var results = [stack.series_by(19_998, _ => 1)]
+  _ = stack.series_by(12_766, _ => 2)
+  expect stack.collect_if_due(start, edit results)
+
+  debris = each(19_997, 19_998)
+  _ = stack.series_by(debris, _ => 2)
+  expect stack.collect_if_due(start, edit results) == (debris == 19_998)
+}

@@ -30,6 +30,18 @@ test "the job from a basis to a polynomial" {
   expect numbers_in(stack, polynomial) == residues([-20_468_736, -1080, 1])
 }
 
+test "a routine can keep a matrix and its polynomial, and free the basis" {
+  var stack = Stack.new(large_prime)
+  start = stack.mark()
+  forms = stack.basis(24, 5, cusp_only: true)
+  matrix = stack.hecke_matrix(forms, 2, 24)
+  var results = [matrix, stack.characteristic_polynomial(matrix)]
+  stack.finish_all(start, edit results)
+  expect stack.height == 38 and not stack.has(forms)
+  expect matrix_in(stack, results[0]) == [[0, 20_468_736], [1, 1080]]
+  expect numbers_in(stack, results[1]) == residues([-20_468_736, -1080, 1])
+}
+
 test "a Hecke matrix needs a precision of n (dimension - 1) + 1" {
   (weight, dimension) = each((12, 2), (24, 3), (62, 5))
   (index, cusp_only) = (each(2, 3, 6), each(false, true))

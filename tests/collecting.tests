@@ -125,3 +125,18 @@ test "entries that share much earlier ones' series keep them, wherever the debri
     expect stack.item(entry, 1) == stack.item(entries[sources[step]], 0)
   }
 }
+
+test "a stale result is let through if no collection is due, or if it's below the starting point" {
+  var stack = Stack.new(1_000_000_007)
+  (outer, inner) = (stack.mark(), stack.mark())
+  stale = stack.series([1, 2, 3])
+  stack.discard(inner)
+  successor = stack.series([7, 8, 9])
+
+  var results = [stale]
+  expect not stack.collect_if_due(outer, edit results)
+
+  third = stack.mark()
+  expect stack.finish(third, stale) == stale
+  expect not stack.has(stale) and stack.coefficients(successor) == [7, 8, 9] and stack.height == 5
+}

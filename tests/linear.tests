@@ -46,6 +46,27 @@ test "a series with no known coefficients gives others like it" {
   expect results.all(series => stack.size(series) == 0)
 }
 
+test "a series with no known coefficients gains some from a shift, but none from the power 0" {
+  var stack = Stack.new(1_000_000_007)
+  f = stack.series([])
+  (shifted, power) = (stack.shift(f, 2), stack.power(f, 0))
+  expect stack.coefficients(shifted) == [0, 0] and stack.coefficients(power).is_empty()
+}
+
+test "an operator that changes nothing still makes a new object" {
+  var stack = Stack.new(1_000_000_007)
+  f = stack.series([1, 2, 3])
+  same = match each(0..5) {
+    0 => stack.truncate(f, 3)
+    1 => stack.shift(f, 0)
+    2 => stack.dilate(f, 1)
+    3 => stack.decimate(f, 1)
+    else => stack.scale(f, 1)
+  }
+
+  expect same != f and stack.coefficients(same) == [1, 2, 3] and stack.height == 5 + 5
+}
+
 fn expect_plain_answers(prime: Int, precision: Size, edit rng: random.Rng) {
   extremes = [0, 1, -1, prime - 1, prime, Int.min_value(), Int.max_value()]
   numbers = List.filled_by(precision, _ => {

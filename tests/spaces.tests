@@ -22,6 +22,16 @@ test "it reuses the first that has the right precision, even one that adds nothi
   expect items(stack, form) == [stack.item(given, 2)]
 }
 
+test "a reused member is still the given series after a collection" {
+  var stack = Stack.new(7)
+  start = stack.mark()
+  given = series_list(edit stack, [[2, 4, 1], [1, 2, 0]])
+  var results = [stack.echelon_form(given), stack.item(given, 1)]
+  stack.finish_all(start, edit results)
+  expect stack.height == 14 and series_in(stack, results[0]) == [[1, 2, 0], [0, 0, 1]]
+  expect stack.item(results[0], 0) == results[1]
+}
+
 test "series may be independent modulo one prime and not another" {
   prime = each(5, 7)
   var stack = Stack.new(prime)

@@ -184,6 +184,11 @@ fn Scene.pass_number(edit self, call: Str, argument: Str, value: Int) {
     "basis" => _ = @stack.basis(2, precision)
     "cancel" => _ = @stack.cancel_and_divide(@older, @stack.series([0]), precision) catch _ {}
     "truncate" => _ = @stack.truncate(@older, precision)
+    "dilate" => _ = @stack.dilate(@stack.series([1, 2, 3]), value)
+    "decimate" => _ = @stack.decimate(@stack.series([1, 2, 3]), value)
+    "power" => _ = @stack.power(@stack.series([1, 2, 3]), value)
+    "shift" => _ = @stack.shift(@stack.series([1, 2, 3]), value)
+    "item" => _ = @stack.item(@stack.list([@older]), value)
     "hecke" => _ = @stack.hecke(@older, index, weight, level)
     "hecke_matrix" => _ = @stack.hecke_matrix(@stack.list([]), index, weight, level)
     else => panic("no such call")
