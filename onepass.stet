@@ -144,7 +144,7 @@ inline fn point_at(items: [Ref], prime: Int, older: [Int], edit payload: [Int]) 
 pub fn Stack.series(edit self, coefficients: [Int]) -> Ref {
   claim @has_added(old self, result)
 
-  @push(coefficients.size, (field, _, edit payload) => {
+  @push_series(coefficients.size, (field, _, _, edit payload) => {
     termwise.share(edit payload, (start, edit piece) => {
       termwise.reduce(field, coefficients[start..start + piece.size], edit piece)
     })
@@ -155,7 +155,9 @@ pub fn Stack.series(edit self, coefficients: [Int]) -> Ref {
 pub fn Stack.series_by(edit self, precision: Size, coefficient: fn(Int) -> Int) -> Ref {
   claim @has_added(old self, result)
 
-  @push(precision, (field, _, edit payload) => termwise.generate(field, edit payload, coefficient))
+  @push_series(precision, (field, _, _, edit payload) => {
+    termwise.generate(field, edit payload, coefficient)
+  })
 }
 
 // Says whether a Ref is still good, which it is until its object is moved or freed.
@@ -250,12 +252,16 @@ fn panic_for_kind(needed: Kind) -> never {
   }
 }
 
-// Adds a series. `fill` is given the older objects' words, and sets all of the payload, which may
-// hold what a freed object left.
-inline fn Stack.push(edit self, size: Size, fill: fn(Field, [Int], edit [Int])) -> Ref {
-  (start, address) = (@height, @make_room(size))
-  fill(@field, @words[..start], edit @words[start..address])
-  @seal(:series, size)
+// Adds a series. `fill` is lent the stack's arithmetic and the older objects' words. It has to set
+// all of the payload, which may hold what a freed object left.
+inline fn Stack.push_series(
+  edit self,
+  precision: Size,
+  fill: fn(Field, edit Multiplier, [Int], edit [Int]),
+) -> Ref {
+  (start, address) = (@height, @make_room(precision))
+  fill(@field, edit @multiplier, @words[..start], edit @words[start..address])
+  @seal(:series, precision)
 }
 
 // Makes sure that an object of this size fits on top, and returns the address that it would have.

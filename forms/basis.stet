@@ -88,7 +88,7 @@ fn Stack.delta_over_cube(edit self, e4: Ref) -> Ref {
 fn Stack.eisenstein_series(edit self, weight: Int, factor: Int, precision: Size) -> Ref {
   claim @only_adds_to(old self)
 
-  @push(precision, (field, _, edit terms) => {
+  @push_series(precision, (field, _, _, edit terms) => {
     terms.fill(0)
     terms[0] = 1
     for divisor in 1..precision {
@@ -104,7 +104,7 @@ fn Stack.eisenstein_series(edit self, weight: Int, factor: Int, precision: Size)
 fn Stack.jacobi_series(edit self, precision: Size) -> Ref {
   claim @only_adds_to(old self)
 
-  @push(precision, (field, _, edit terms) => {
+  @push_series(precision, (field, _, _, edit terms) => {
     terms.fill(0)
     for n in 0..=(2 * precision).isqrt() {
       if edit terms.get(n * (n + 1) / 2) is some(term) {

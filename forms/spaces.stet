@@ -99,7 +99,7 @@ fn Stack.number_list(edit self, values: [Int]) -> Ref {
 fn Stack.combination(edit self, spans: [Span], factors: [Int], precision: Size) -> Ref {
   claim @only_adds_to(old self)
 
-  @push(precision, (field, older, edit out) => {
+  @push_series(precision, (field, _, older, edit out) => {
     combine(field, rows_of(spans, older), factors, 0, edit out)
   })
 }

@@ -40,7 +40,9 @@ pub fn Stack.cancel_and_divide(edit self, dividend: Ref, divisor: Ref, precision
   (a, b) = (@payload(dividend, :series), @payload(divisor, :series))
   (a_start, b_start) = starts_for_quotient(a.of(@words), b.of(@words), precision)
   zeros = a_start - b_start
-  @push_product(precision, (edit multiplier, older, edit out) => {
+
+  // Unlike `divide`, this keeps its temporaries off the stack, so `peak_height` doesn't count them.
+  @push_series(precision, (_, edit multiplier, older, edit out) => {
     out[..zeros].fill(0)
     multiplier.divide(a.of(older)[a_start..], b.of(older)[b_start..], edit out[zeros..])
   })

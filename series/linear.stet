@@ -84,7 +84,7 @@ inline fn Stack.derive(
   fill: fn(Field, [Int], edit [Int]),
 ) -> Ref {
   terms = @payload(series, :series)
-  @push(precision, (field, older, edit out) => fill(field, terms.of(older), edit out))
+  @push_series(precision, (field, _, older, edit out) => fill(field, terms.of(older), edit out))
 }
 
 // Makes a series from two others. `fill` is given the same stretch of all three.
@@ -97,7 +97,7 @@ inline fn Stack.combine(
   claim (old self).holds_kind(left, :series) and (old self).holds_kind(right, :series)
 
   (a, b) = (@payload(left, :series), @payload(right, :series))
-  @push(min(a.size, b.size), (field, older, edit out) => {
+  @push_series(min(a.size, b.size), (field, _, older, edit out) => {
     termwise.share(edit out, (start, edit piece) => {
       end = start + piece.size
       fill(field, a.of(older)[start..end], b.of(older)[start..end], edit piece)

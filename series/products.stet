@@ -15,7 +15,7 @@ pub fn Stack.multiply(edit self, left: Ref, right: Ref) -> Ref {
   claim (old self).holds_kind(left, :series) and (old self).holds_kind(right, :series)
 
   (a, b) = (@payload(left, :series), @payload(right, :series))
-  @push_product(min(a.size, b.size), (edit multiplier, older, edit out) => {
+  @push_series(min(a.size, b.size), (_, edit multiplier, older, edit out) => {
     multiplier.multiply(a.of(older), b.of(older), edit out)
   })
 }
@@ -49,7 +49,7 @@ pub fn Stack.inverse(edit self, series: Ref) -> Ref fails NotInvertible {
   if not @is_invertible(series) { fail NotInvertible {} }
 
   terms = @payload(series, :series)
-  @push_product(terms.size, (edit multiplier, older, edit out) => {
+  @push_series(terms.size, (_, edit multiplier, older, edit out) => {
     multiplier.invert(terms.of(older), edit out)
   })
 }
@@ -62,6 +62,8 @@ pub fn Stack.divide(edit self, dividend: Ref, divisor: Ref) -> Ref fails NotInve
   known = @coefficients(dividend).size
   if not @is_invertible(divisor) { fail NotInvertible {} }
 
+  // `Multiplier.divide` would give the same quotient, but it works off the stack, and callers can
+  // see in `peak_height` that this call doesn't. Even an empty dividend needs one term to invert.
   start = @mark()
   needed = @truncate(divisor, known.clamp(1, @size(divisor)))
   @finish(start, @multiply(dividend, @inverse(needed)))
@@ -69,15 +71,4 @@ pub fn Stack.divide(edit self, dividend: Ref, divisor: Ref) -> Ref fails NotInve
 
 fn Stack.is_invertible(self, series: Ref) -> Bool {
   @coefficients(series).first() is some(constant) and constant != 0
-}
-
-// Adds a series as `push` does, and lends `fill` the multiplier too.
-inline fn Stack.push_product(
-  edit self,
-  precision: Size,
-  fill: fn(edit Multiplier, [Int], edit [Int]),
-) -> Ref {
-  (start, address) = (@height, @make_room(precision))
-  fill(edit @multiplier, @words[..start], edit @words[start..address])
-  @seal(:series, precision)
 }

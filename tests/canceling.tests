@@ -53,6 +53,17 @@ test "the README's way to the coefficients of j needs one more term of Δ" {
   expect stack.cancel_and_divide(dividend, stack.truncate(divisor, 4), 4) fails Undetermined {}
 }
 
+test "only `divide` works on the stack, where `peak_height` counts its divisor and inverse" {
+  var stack = Stack.new(large_prime)
+  (dividend, divisor) = (stack.series([1, 2, 3]), stack.series([1, 1, 2, 5]))
+  height = stack.height
+  _ = stack.cancel_and_divide(dividend, divisor, 3)
+  expect stack.height == height + 5 and stack.peak_height == stack.height
+
+  _ = stack.divide(dividend, divisor)
+  expect stack.height == height + 10 and stack.peak_height == stack.height + 10
+}
+
 test "where the divisor starts depends on the prime" {
   (dividend, divisor) = ([0, 0, 3, 1, 4, 1, 5, 2], [7, 14, 2, 6, 0, 1, 0, 3])
   expect quotient(dividend, divisor, 3, prime: 7) == [5, 3, 0]
