@@ -221,6 +221,9 @@ inline fn Stack.payload(self, object: Ref, kind: Kind) -> Span {
   Span { start: object.address - size, size }
 }
 
+// A series' precision. Unlike `size`, this stops the program for any other kind of object.
+inline fn Stack.size_of_series(self, series: Ref) -> Size { @payload(series, :series).size }
+
 inline fn Stack.shape(self, object: Ref) -> Int {
   check_prime(@prime(), object)
   check(@words[..@height], object)

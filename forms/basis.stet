@@ -71,7 +71,7 @@ fn Stack.first_form(edit self, e4: Ref, weight: Int) -> Ref {
   if weight % 4 == 0 { return @power(e4, weight / 4) }
 
   start = @mark()
-  e6 = @eisenstein_series(6, -504, @size(e4))
+  e6 = @eisenstein_series(6, -504, @size_of_series(e4))
   @finish(start, @multiply(@power(e4, (weight - 6) / 4), e6))
 }
 
@@ -79,7 +79,7 @@ fn Stack.delta_over_cube(edit self, e4: Ref) -> Ref {
   claim @only_adds_to(old self)
 
   start = @mark()
-  delta = @shift(@power(@jacobi_series(@size(e4) - 1), 8), 1)
+  delta = @shift(@power(@jacobi_series(@size_of_series(e4) - 1), 8), 1)
   ratio = @divide(delta, @power(e4, 3)) catch _ { panic("E4 starts with 1") }
   @finish(start, ratio)
 }

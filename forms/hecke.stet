@@ -13,7 +13,7 @@ pub fn Stack.hecke(edit self, series: Ref, index: Index, weight: Weight, level: 
       and @height == old @height + (old self).size(series).ceil_div(index) + 2
   }
 
-  known = @coefficients(series).size
+  known = @size_of_series(series)
   if index == 1 { return series }
 
   operator = Operator.new(@field, index, weight, level)

@@ -20,7 +20,7 @@ pub fn Stack.scale(edit self, series: Ref, factor: Int) -> Ref {
   claim (old self).holds_kind(series, :series)
 
   residue = @field.reduce(factor)
-  @derive(series, @size(series), (field, terms, edit out) => {
+  @derive(series, @size_of_series(series), (field, terms, edit out) => {
     termwise.share(edit out, (start, edit piece) => {
       termwise.scale(field, terms[start..start + piece.size], residue, edit piece)
     })
@@ -29,8 +29,7 @@ pub fn Stack.scale(edit self, series: Ref, factor: Int) -> Ref {
 
 // Keeps the first coefficients. It can't raise the precision, since the later ones are unknown.
 pub fn Stack.truncate(edit self, series: Ref, precision: Size) -> Ref {
-  // Another kind of object is left for `derive` to refuse, with the message for that mistake.
-  require if @kind(series) == :series { precision <= @size(series) }
+  require precision <= @size_of_series(series)
   claim (old self).holds_kind(series, :series)
 
   @derive(series, precision, (_, terms, edit out) => out.copy_from(terms[..precision]))
@@ -40,7 +39,7 @@ pub fn Stack.truncate(edit self, series: Ref, precision: Size) -> Ref {
 pub fn Stack.shift(edit self, series: Ref, places: Size) -> Ref {
   claim (old self).holds_kind(series, :series)
 
-  @derive(series, @size(series) + places, (_, terms, edit out) => {
+  @derive(series, @size_of_series(series) + places, (_, terms, edit out) => {
     out[..places].fill(0)
     out[places..].copy_from(terms)
   })
@@ -51,7 +50,7 @@ pub fn Stack.dilate(edit self, series: Ref, step: Size) -> Ref {
   require step >= 1
   claim (old self).holds_kind(series, :series)
 
-  @derive(series, @size(series) * step, (_, terms, edit out) => {
+  @derive(series, @size_of_series(series) * step, (_, terms, edit out) => {
     out.fill(0)
     for exponent, term in terms { out[exponent * step] = term }
   })
@@ -62,7 +61,7 @@ pub fn Stack.decimate(edit self, series: Ref, step: Size) -> Ref {
   require step >= 1
   claim (old self).holds_kind(series, :series)
 
-  @derive(series, @size(series).ceil_div(step), (_, terms, edit out) => {
+  @derive(series, @size_of_series(series).ceil_div(step), (_, terms, edit out) => {
     for exponent in 0..out.size { out[exponent] = terms[exponent * step] }
   })
 }
@@ -71,7 +70,7 @@ pub fn Stack.decimate(edit self, series: Ref, step: Size) -> Ref {
 pub fn Stack.theta(edit self, series: Ref) -> Ref {
   claim (old self).holds_kind(series, :series)
 
-  @derive(series, @size(series), (field, terms, edit out) => {
+  @derive(series, @size_of_series(series), (field, terms, edit out) => {
     for exponent, term in terms { out[exponent] = field.multiply(term, field.reduce(exponent)) }
   })
 }

@@ -25,7 +25,7 @@ pub fn Stack.power(edit self, series: Ref, exponent: Int) -> Ref {
   require exponent >= 0
   claim (old self).holds_kind(series, :series)
 
-  precision = @coefficients(series).size
+  precision = @size_of_series(series)
   if exponent == 0 { return @series_by(precision, at => Int(at == 0)) }
 
   start = @mark()
@@ -59,13 +59,13 @@ pub fn Stack.divide(edit self, dividend: Ref, divisor: Ref) -> Ref fails NotInve
   claim (old self).holds_kind(dividend, :series) and (old self).holds_kind(divisor, :series)
 
   // Failing sooner would hide a bad dividend, and failing later would leave a mark open.
-  known = @coefficients(dividend).size
+  known = @size_of_series(dividend)
   if not @is_invertible(divisor) { fail NotInvertible {} }
 
   // `Multiplier.divide` would give the same quotient, but it works off the stack, and callers can
   // see in `peak_height` that this call doesn't. Even an empty dividend needs one term to invert.
   start = @mark()
-  needed = @truncate(divisor, known.clamp(1, @size(divisor)))
+  needed = @truncate(divisor, known.clamp(1, @size_of_series(divisor)))
   @finish(start, @multiply(dividend, @inverse(needed)))
 }
 
