@@ -3,6 +3,34 @@
 
 part of onepass
 
+spec fn Stack.collection(self, start: Mark, results: [Ref]) -> Collection {
+  Collection { heap: @heap(), base: @base(start), results }
+}
+
+// A collection made no object, and kept the results and all that they lead to, and nothing else in
+// the area. That those are unchanged is the first claim on Stack.
+pub spec fn Stack.has_collected(
+  self,
+  before: Stack,
+  start: Mark,
+  given: [Ref],
+  results: [Ref],
+) -> Bool {
+  plan = before.collection(start, given)
+  @history == before.history
+    and (every object in given { object.prime == @prime() })
+    and if before.is_sound() {
+      plan.leaves(@heap())
+        and has_no_debris(@heap(), plan.base, results)
+        and results.size == given.size
+        and every index, object in given {
+          results[index].stamp == object.stamp
+            and results[index].address == plan.moved(object.address)
+            and if before.holds(object) { @holds(results[index]) }
+        }
+    }
+}
+
 // A collection's inputs, as they were before it. A *place* is somewhere that a pointer can be:
 // either a word's position, or the heap's size plus the index of a result.
 spec data Collection { heap: Heap, base: Int, results: List<Ref> }

@@ -159,43 +159,3 @@ pub spec fn Stack.keeps_below(self, before: Stack, start: Mark) -> Bool {
   @keeps_words(before, before.base(start))
     and every depth in 0..start.depth { @frames.get(depth) == before.frames.get(depth) }
 }
-
-// Every word that was on the stack still is, where it was and unchanged, and so is every open mark.
-spec fn Stack.only_adds_to(self, before: Stack) -> Bool {
-  @frames == before.frames and @keeps_words(before, before.height)
-}
-
-spec fn Stack.keeps_words(self, before: Stack, count: Int) -> Bool {
-  @height >= count
-    and every address in 0..count { @words.get(address) == before.words.get(address) }
-}
-
-spec fn Stack.heap(self) -> Heap { Heap { words: @words[..@height] } }
-
-spec fn Stack.collection(self, start: Mark, results: [Ref]) -> Collection {
-  Collection { heap: @heap(), base: @base(start), results }
-}
-
-// A collection made no object, and kept the results and all that they lead to, and nothing else in
-// the area. That those are unchanged is the first claim on Stack.
-pub spec fn Stack.has_collected(
-  self,
-  before: Stack,
-  start: Mark,
-  given: [Ref],
-  results: [Ref],
-) -> Bool {
-  plan = before.collection(start, given)
-  @history == before.history
-    and (every object in given { object.prime == @prime() })
-    and if before.is_sound() {
-      plan.leaves(@heap())
-        and has_no_debris(@heap(), plan.base, results)
-        and results.size == given.size
-        and every index, object in given {
-          results[index].stamp == object.stamp
-            and results[index].address == plan.moved(object.address)
-            and if before.holds(object) { @holds(results[index]) }
-        }
-    }
-}
