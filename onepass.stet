@@ -5,7 +5,8 @@
 
 pub module
 
-part forms/basis, forms/hecke, forms/spaces
+part failures
+part forms/basis, forms/hecke, forms/rows, forms/spaces
 part memory/allocation, memory/compaction, memory/marks, memory/refs
 part memory/collection, memory/specs
 part series/canceling, series/linear, series/products
@@ -84,12 +85,6 @@ pub unique type Stack {
   claim every pub method except [mark, collect, collect_if_due, finish, finish_all, discard] {
     @only_adds_to(old self)
   }
-
-pub data NotPrime { modulus: Int }
-
-pub NotPrime is Shown {
-  fn text(self) -> Text { "{@modulus} isn't a prime" }
-}
 
 // Makes an empty stack, whose numbers and coefficients are taken modulo the prime.
 pub fn Stack.new(prime: Int, policy: Policy = Policy {}) -> Stack fails NotPrime {

@@ -59,7 +59,7 @@ fn hecke_rows(field: Field, operator: Operator, forms: [[Int]]) -> List<List<Int
     result.size == forms.size and every row in result { row.size == forms.size }
   }
 
-  precision = forms.map(form => form.size).min() else 0
+  precision = lowest_precision(forms)
   var image = List.filled(operator.precision(precision), 0)
   echelon = independent_echelon(field, forms, image.size)
   forms.map(form => {

@@ -2,13 +2,6 @@
 
 part of onepass
 
-// The order is how many places the dividend starts before the divisor.
-pub data Pole { order: Size }
-
-pub Pole is Shown {
-  fn text(self) -> Text { "the quotient has a pole of order {@order}" }
-}
-
 // Cancels from both series the power of q that the divisor starts with, and returns their quotient
 // to this precision. It's undetermined if either series has a lower precision, or the divisor is
 // all zeros. Otherwise it's a pole if the dividend starts first. Canceling uses up known terms, so

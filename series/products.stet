@@ -2,14 +2,6 @@
 
 part of onepass
 
-pub data NotInvertible {}
-
-pub NotInvertible is Shown {
-  fn text(self) -> Text {
-    "a series can't be inverted unless it has a nonzero constant term"
-  }
-}
-
 // The product has the lower of the two precisions.
 pub fn Stack.multiply(edit self, left: Ref, right: Ref) -> Ref {
   claim (old self).holds_kind(left, :series) and (old self).holds_kind(right, :series)
