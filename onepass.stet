@@ -24,7 +24,7 @@ import ./memory/history { History }
 import ./memory/layout { is_stamp, kind_in, least_stamp, trailer_size }
 import ./memory/policy as policies
 import ./modular/characteristic
-import ./modular/echelon { Echelon, Fit, combine }
+import ./modular/echelon { Echelon, Fit, sum_multiples }
 import ./modular/field { Field }
 import ./modular/hecke { Operator }
 import ./modular/product { Multiplier }
@@ -144,20 +144,20 @@ pub fn Stack.series_by(edit self, precision: Size, coefficient: fn(Int) -> Int) 
 pub fn Stack.has(self, object: Ref) -> Bool {
   claim result == @holds(object)
 
-  object.prime == @prime() and holds(@words[..@height], object)
+  object.prime == @prime() and has_matching_stamp(@words[..@height], object)
 }
 
 pub inline fn Stack.kind(self, object: Ref) -> Kind {
   claim @holds(object) and if @is_sound() { result == @original(object).kind }
 
-  layout.kind(@shape(object))
+  layout.kind(@checked_shape(object))
 }
 
 // A list's length or a series' precision. For a number, it's 1.
 pub inline fn Stack.size(self, object: Ref) -> Size {
   claim @holds(object) and if @is_sound() { result == @original(object).values.size }
 
-  layout.payload_size(@shape(object))
+  layout.payload_size(@checked_shape(object))
 }
 
 // A number's value, which is from 0 up to the prime.

@@ -33,7 +33,7 @@ pub fn Stack.basis(edit self, weight: Int, precision: Size, cusp_only: Bool = fa
 
     excesses = @coefficients(forms[row])[first + row + 1..dimension]
     factors = [1] + excesses.map(excess => @field.subtract(0, excess))
-    forms[row] = @combination(@spans(forms[row..]), factors, precision)
+    forms[row] = @sum_of_multiples(@spans(forms[row..]), factors, precision)
     _ = @collect_if_due(start, edit forms)
   }
 

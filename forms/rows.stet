@@ -19,7 +19,9 @@ fn lowest_precision(rows: [[Int]]) -> Size { rows.min_by(row => row.size)?.size 
 fn independent_echelon(field: Field, rows: [[Int]], precision: Size) -> Echelon fails Undetermined {
   var echelon = Echelon.new(field)
   for count, row in rows {
-    if echelon.add(rows[..count], row[..precision]) is not none { fail Undetermined {} }
+    if echelon.add_if_independent(rows[..count], row[..precision]) is :dependent(_) {
+      fail Undetermined {}
+    }
   }
 
   echelon
@@ -45,10 +47,10 @@ fn Stack.number_list(edit self, values: [Int]) -> Ref {
 }
 
 // Makes the sum of each series times its factor.
-fn Stack.combination(edit self, spans: [Span], factors: [Int], precision: Size) -> Ref {
+fn Stack.sum_of_multiples(edit self, spans: [Span], factors: [Int], precision: Size) -> Ref {
   claim @only_adds_to(old self)
 
   @push_series(precision, (field, _, older, edit out) => {
-    combine(field, rows_of(spans, older), factors, 0, edit out)
+    sum_multiples(field, rows_of(spans, older), factors, 0, edit out)
   })
 }

@@ -15,7 +15,8 @@ pub fn Stack.echelon_form(edit self, list: Ref) -> Ref {
 
   var echelon = Echelon.new(@field), independent = List<Span>()
   for span in spans {
-    if echelon.add(rows_of(independent, @words), span.of(@words)[..precision]) is none {
+    row = span.of(@words)[..precision]
+    if echelon.add_if_independent(rows_of(independent, @words), row) is :added {
       independent.push(span)
     }
   }
@@ -27,7 +28,7 @@ pub fn Stack.echelon_form(edit self, list: Ref) -> Ref {
       @size(series) == precision and echelon.has_pivots_of(member, @coefficients(series))
     })
 
-    members.push(same else @combination(independent, member.factors, precision))
+    members.push(same else @sum_of_multiples(independent, member.factors, precision))
   }
 
   @list(members)

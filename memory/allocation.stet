@@ -62,12 +62,12 @@ inline fn Stack.seal(edit self, kind: Kind, size: Size) -> Ref {
 inline fn point_at(items: [Ref], prime: Int, older: [Int], edit payload: [Int]) {
   proved require payload.size == items.size
   claim every at, item in items {
-    payload[at] == item.address and item.prime == prime and holds(older, item)
+    payload[at] == item.address and item.prime == prime and has_matching_stamp(older, item)
   }
 
   for at, item in items {
     check_prime(prime, item)
-    check(older, item)
+    check_not_stale(older, item)
     payload[at] = item.address
   }
 }

@@ -62,7 +62,7 @@ inline fn Stack.collect_area(edit self, start: Mark, edit results: [Ref]) {
     // Whether an older result is stale isn't checked, since that would read below the starting
     // point.
     if object.address < base { continue }
-    check(@words[base..@height], Ref { ..object, address: object.address - base })
+    check_not_stale(@words[base..@height], Ref { ..object, address: object.address - base })
   }
 
   plan: Plan = proof_only(@collection(start, results))

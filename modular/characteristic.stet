@@ -4,7 +4,7 @@
 // Chains are added until they span the whole space. In that basis M is block triangular, with a
 // companion matrix for each chain, so its polynomial is the product of theirs.
 
-import ./echelon { Echelon, combine }
+import ./echelon { Echelon, sum_multiples }
 import ./field { Field }
 import ./termwise
 
@@ -31,12 +31,13 @@ fn Chains.add(edit self, matrix: [[Int]], take first: List<Int>) -> List<Int> {
 
   // allow(may-not-terminate): no more vectors can be independent than each has terms.
   loop {
-    if @echelon.add(@vectors.map(earlier => earlier[..]), vector) is some(factors) {
+    rows = @vectors.map(earlier => earlier[..])
+    if @echelon.add_if_independent(rows, vector) is :dependent(factors) {
       return factors[start..].map(factor => @field.subtract(0, factor)) + [1]
     }
 
     var next = List.filled(vector.size, 0)
-    combine(@field, matrix, vector, 0, edit next)
+    sum_multiples(@field, matrix, vector, 0, edit next)
     @vectors.push(replace(edit vector, next))
   }
 }

@@ -10,7 +10,7 @@ import ./termwise
 const strip_size = 1024
 
 // Sets `out` to the terms from `offset` on of the sum of each row times its factor.
-pub fn combine(field: Field, rows: [[Int]], factors: [Int], offset: Size, edit out: [Int]) {
+pub fn sum_multiples(field: Field, rows: [[Int]], factors: [Int], offset: Size, edit out: [Int]) {
   require factors.size == rows.size
 
   for start in 0..out.size by strip_size {
@@ -57,7 +57,7 @@ fn first_mismatch(field: Field, rows: [[Int]], factors: [Int], target: [Int]) ->
   var strip = [0; strip_size]
   for start in 0..target.size by strip_size {
     wanted = target[start..].first_items(strip_size)
-    combine(field, rows, factors, start, edit strip[..wanted.size])
+    sum_multiples(field, rows, factors, start, edit strip[..wanted.size])
     for at, term in wanted {
       if term == strip[at] { continue }
       return Mismatch { at: start + at, excess: field.subtract(term, strip[at]) }
@@ -67,11 +67,13 @@ fn first_mismatch(field: Field, rows: [[Int]], factors: [Int], target: [Int]) ->
   none
 }
 
-// Adds a row to the others and returns none, unless it's a combination of them. Then nothing
-// changes, and this returns the factors of that combination.
-pub fn Echelon.add(edit self, rows: [[Int]], row: [Int]) -> List<Int>? {
+// A row that's dependent on some others comes with the factors that combine them into it.
+pub type Insertion = added | dependent(List<Int>)
+
+// Adds a row to the others, unless it's a combination of them. Then nothing changes.
+pub fn Echelon.add_if_independent(edit self, rows: [[Int]], row: [Int]) -> Insertion {
   Fit { factors, mismatch } = @fit(rows, row)
-  Mismatch { at: pivot, excess } = mismatch else return factors
+  Mismatch { at: pivot, excess } = mismatch else return :dependent(factors)
 
   // The new member is the row less its fit, over the excess.
   scale = @field.inverse(excess)
@@ -86,7 +88,7 @@ pub fn Echelon.add(edit self, rows: [[Int]], row: [Int]) -> List<Int>? {
 
   place = @members.count(member => member.pivot < pivot)
   @members.insert(place, Member { pivot, factors: added })
-  none
+  :added
 }
 
 // Whether a row has the same term as the member at every pivot.

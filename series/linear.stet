@@ -6,13 +6,13 @@ part of onepass
 pub fn Stack.add(edit self, left: Ref, right: Ref) -> Ref {
   claim (old self).holds_kind(left, :series) and (old self).holds_kind(right, :series)
 
-  @combine(left, right, (field, a, b, edit out) => termwise.add(field, a, b, edit out))
+  @derive_termwise(left, right, (field, a, b, edit out) => termwise.add(field, a, b, edit out))
 }
 
 pub fn Stack.subtract(edit self, left: Ref, right: Ref) -> Ref {
   claim (old self).holds_kind(left, :series) and (old self).holds_kind(right, :series)
 
-  @combine(left, right, (field, a, b, edit out) => termwise.subtract(field, a, b, edit out))
+  @derive_termwise(left, right, (field, a, b, edit out) => termwise.subtract(field, a, b, edit out))
 }
 
 // Multiplies each coefficient by the factor.
@@ -86,8 +86,8 @@ inline fn Stack.derive(
   @push_series(precision, (field, _, older, edit out) => fill(field, terms.of(older), edit out))
 }
 
-// Makes a series from two others. `fill` is given the same stretch of all three.
-inline fn Stack.combine(
+// Makes a series from two others, term by term. `fill` is given the same stretch of all three.
+inline fn Stack.derive_termwise(
   edit self,
   left: Ref,
   right: Ref,
