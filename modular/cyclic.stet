@@ -12,7 +12,7 @@
 import parallel
 import ./field { Field }
 import ./floats { Factor, Modulus, prime_limit }
-import ./rows { lanes, load, load_part, nearest, store, store_part, update }
+import ./vectors { lanes, load, load_part, nearest, store, store_part, update }
 import ./transform { Transform, block_count, min_block_size, supports }
 
 // They're just below 2^48, and have the roots for more terms than a machine could hold.
@@ -300,30 +300,30 @@ simd fn Share.add(self, values: [F64], edit wraps: [F64], offset: Size, edit out
   (weight_ratio, product_ratio) =
     (F64(@weight) * field.reciprocal, F64(@product) * field.reciprocal)
   for at in 0..out.size by lanes {
-    var row = load(values, at), sums = [0.0; lanes], terms = [0; lanes]
+    var vector = load(values, at), sums = [0.0; lanes], terms = [0; lanes]
     if not @is_first {
       (sums, terms) = (load(wraps, offset + at), load_part(out, at))
     }
 
     for k in 0..lanes {
-      row[k] = @modulus.times(@scale, row[k])
-      sums[k] = row[k].mul_add(@modulus.reciprocal, sums[k])
+      vector[k] = @modulus.times(@scale, vector[k])
+      sums[k] = vector[k].mul_add(@modulus.reciprocal, sums[k])
     }
 
     if @is_last {
       for k in 0..lanes {
         whole = nearest(sums[k])
-        quotient = row[k].mul_add(weight_ratio, -F64(whole) * product_ratio)
+        quotient = vector[k].mul_add(weight_ratio, -F64(whole) * product_ratio)
         terms[k] = field.add(
           terms[k],
-          field.settle(nearest(row[k]) *% @weight -% whole *% @product, quotient),
+          field.settle(nearest(vector[k]) *% @weight -% whole *% @product, quotient),
         )
       }
     } else {
       store(edit wraps, offset + at, sums)
       for k in 0..lanes {
         terms[k] =
-          field.add(terms[k], field.settle(nearest(row[k]) *% @weight, row[k] * weight_ratio))
+          field.add(terms[k], field.settle(nearest(vector[k]) *% @weight, vector[k] * weight_ratio))
       }
     }
 

@@ -1,7 +1,7 @@
 // Arithmetic modulo a prime. A residue is an Int from 0 up to the prime, and every method but
 // `reduce` and `times` takes residues.
 
-import ./rows { nearest }
+import ./vectors { nearest }
 
 pub type Field { pub readonly prime: Int, pub readonly reciprocal: F64, pub readonly one: Scalar }
   where prime >= 2

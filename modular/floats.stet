@@ -4,11 +4,11 @@
 // quotient, and an error there only leaves a remainder that's further from zero. Numbers are signed
 // and are seldom fully reduced, so sums need no correction. Sizes in comments are in units of 2^48.
 
-import ./rows { lanes, rounder }
+import ./vectors { lanes, rounder }
 
 pub const prime_limit = 1 << 48
 
-pub type Row = [F64; lanes]
+pub type Vector = [F64; lanes]
 
 pub data Modulus { prime: F64, reciprocal: F64 }
 
@@ -53,7 +53,7 @@ pub const sum_offset = 1.5 * F64(2).powi(99)
 
 // Adds a product of reduced numbers to each lane's sum, which is kept in two exact parts. The high
 // one starts at `sum_offset`, and the low one gets what its rounding loses. Six products fit.
-pub inline fn add_products(edit high: Row, edit low: Row, a: Row, b: Row) {
+pub inline fn add_products(edit high: Vector, edit low: Vector, a: Vector, b: Vector) {
   for k in 0..lanes {
     sum = a[k].mul_add(b[k], high[k])
     low[k] += a[k].mul_add(b[k], high[k] - sum)

@@ -4,11 +4,11 @@
 // in an Int, and its rough size in a float. So a sum is only reduced once for each half.
 
 import ./field { Field }
-import ./rows { lanes, load, load_part, store_part, update }
+import ./vectors { lanes, load, load_part, store_part, update }
 
 pub const max_terms = 128
 
-// A row of zeros stands for the terms with negative exponents.
+// A vector of zeros stands for the terms with negative exponents.
 const padded_size = lanes + max_terms
 
 pub simd fn multiply(field: Field, a: [Int], b: [Int], edit out: [Int]) {
@@ -30,10 +30,10 @@ pub simd fn multiply(field: Field, a: [Int], b: [Int], edit out: [Int]) {
       (term, _) => F64(term),
     )
 
-    for row in 0..out.size.ceil_div(lanes) {
-      at = lanes * row
+    for vector in 0..out.size.ceil_div(lanes) {
+      at = lanes * vector
       var bits = [0; lanes], sizes = [0.0; lanes]
-      for group in 0..=row {
+      for group in 0..=vector {
         var group_sizes = [0.0; lanes]
         for shift in 0..lanes {
           index = lanes * group + shift

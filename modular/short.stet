@@ -2,7 +2,7 @@
 // Each sum is only reduced once.
 
 import ./field { Field }
-import ./rows { lanes, load_part, store_part }
+import ./vectors { lanes, load_part, store_part }
 
 pub const max_terms = 4 * lanes
 
@@ -13,21 +13,21 @@ pub simd fn multiply(field: Field, a: [Int], b: [Int], edit out: [Int]) {
   require 0 < out.size <= max_terms, a.size == out.size, b.size == out.size
 
   if out.size <= lanes {
-    multiply_rows<1>(field, a, b, edit out)
+    multiply_vectors<1>(field, a, b, edit out)
   } else if out.size <= 2 * lanes {
-    multiply_rows<2>(field, a, b, edit out)
+    multiply_vectors<2>(field, a, b, edit out)
   } else if out.size <= 3 * lanes {
-    multiply_rows<3>(field, a, b, edit out)
+    multiply_vectors<3>(field, a, b, edit out)
   } else {
-    multiply_rows<4>(field, a, b, edit out)
+    multiply_vectors<4>(field, a, b, edit out)
   }
 }
 
-inline fn multiply_rows<count>(field: Field, a: [Int], b: [Int], edit out: [Int]) {
+inline fn multiply_vectors<count>(field: Field, a: [Int], b: [Int], edit out: [Int]) {
   require lanes * (count - 1) < out.size <= lanes * count
   require a.size == out.size, b.size == out.size
 
-  (left, right) = (load_rows<count>(a), load_rows<count>(b))
+  (left, right) = (load_vectors<count>(a), load_vectors<count>(b))
   product = if field.prime < narrow_limit {
     narrow_product(field, left, right)
   } else {
@@ -42,12 +42,14 @@ inline fn narrow_product<count>(
   left: [[Int; lanes]; count],
   right: [[Int; lanes]; count],
 ) -> [[Int; lanes]; count] {
-  (a, b) =
-    (map_rows(left, term => field.centered(term)), map_rows(right, term => field.centered(term)))
+  (a, b) = (
+    map_vectors(left, term => field.centered(term)),
+    map_vectors(right, term => field.centered(term)),
+  )
 
   // Neither wrap changes a value. They pick the instructions that multiply 32 bits by 32.
   sums = convolve(a, b, 0, (sum, x, y) => sum +% Int(i32.wrap(x)) * Int(i32.wrap(y)))
-  map_rows(sums, sum => field.settle(sum, F64(sum) * field.reciprocal))
+  map_vectors(sums, sum => field.settle(sum, F64(sum) * field.reciprocal))
 }
 
 // As in `Field.times`, one factor is taken in halves, and each sum is kept twice: its low 64 bits
@@ -57,9 +59,9 @@ inline fn wide_product<count>(
   left: [[Int; lanes]; count],
   right: [[Int; lanes]; count],
 ) -> [[Int; lanes]; count] {
-  (low_bits, low_sizes) = convolve_twice(map_rows(left, term => term & 0xffff_ffff), right)
-  raised = map_rows(right, term => field.scalar(term).high)
-  (high_bits, high_sizes) = convolve_twice(map_rows(left, term => term >> 32), raised)
+  (low_bits, low_sizes) = convolve_twice(map_vectors(left, term => term & 0xffff_ffff), right)
+  raised = map_vectors(right, term => field.scalar(term).high)
+  (high_bits, high_sizes) = convolve_twice(map_vectors(left, term => term >> 32), raised)
 
   var product = [[0; lanes]; count]
   for index in 0..count {
@@ -76,7 +78,7 @@ inline fn convolve_twice<count>(
   a: [[Int; lanes]; count],
   b: [[Int; lanes]; count],
 ) -> ([[Int; lanes]; count], [[F64; lanes]; count]) {
-  (a_sizes, b_sizes) = (map_rows(a, term => F64(term)), map_rows(b, term => F64(term)))
+  (a_sizes, b_sizes) = (map_vectors(a, term => F64(term)), map_vectors(b, term => F64(term)))
   sizes = convolve(a_sizes, b_sizes, 0.0, (sum, x, y) => x.mul_add(y, sum))
   (convolve(a, b, 0, (sum, x, y) => sum +% x *% y), sizes)
 }
@@ -105,7 +107,7 @@ inline fn convolve<T: Plain, count>(
   sums
 }
 
-inline fn load_rows<count>(terms: [Int]) -> [[Int; lanes]; count] {
+inline fn load_vectors<count>(terms: [Int]) -> [[Int; lanes]; count] {
   require lanes * (count - 1) < terms.size <= lanes * count
 
   var loaded = [[0; lanes]; count]
@@ -113,19 +115,19 @@ inline fn load_rows<count>(terms: [Int]) -> [[Int; lanes]; count] {
   loaded
 }
 
-// The row `high` shifted up by some lanes, with the last lanes of `low` coming in below.
+// The vector `high` shifted up by some lanes, with the last lanes of `low` coming in below.
 inline fn shift_in<T: Plain>(low: [T; lanes], high: [T; lanes], shift: Int) -> [T; lanes] {
   require 0 <= shift < lanes
 
-  var row = [low[0]; lanes]
+  var vector = [low[0]; lanes]
   for k in 0..lanes {
-    row[k] = if k < shift { low[lanes + k - shift] } else { high[k - shift] }
+    vector[k] = if k < shift { low[lanes + k - shift] } else { high[k - shift] }
   }
 
-  row
+  vector
 }
 
-inline fn map_rows<T: Plain, count>(
+inline fn map_vectors<T: Plain, count>(
   terms: [[Int; lanes]; count],
   f: fn(Int) -> T,
 ) -> [[T; lanes]; count] {

@@ -2,7 +2,7 @@
 // shifted multiple of the other factor.
 
 import ./field { Field }
-import ./rows { lanes, load, update }
+import ./vectors { lanes, load, update }
 import ./termwise
 
 // The scan passes over this many zeros at once.
@@ -32,8 +32,8 @@ inline fn is_zero(group: [Int]) -> Bool {
 
   var merged = [0; lanes], bits = 0
   for index in 0..group_size / lanes {
-    row = load(group, lanes * index)
-    for k in 0..lanes { merged[k] |= row[k] }
+    vector = load(group, lanes * index)
+    for k in 0..lanes { merged[k] |= vector[k] }
   }
 
   for k in 0..lanes { bits |= merged[k] }

@@ -1,7 +1,7 @@
-// Arithmetic that treats each of a run of residues alike, a row at a time.
+// Arithmetic that treats each of a run of residues alike, a vector at a time.
 
-import ./field { Field, Scalar }
-import ./rows { lanes, load, store, update, update_by_pairs }
+import ./field { Field }
+import ./vectors { lanes, store, update, update_by_pairs }
 
 // A shorter run isn't worth sharing among the cores, as a collection brings it back to one of them.
 const shared_size = 131_072
@@ -35,22 +35,22 @@ pub simd fn reduce(field: Field, numbers: [Int], edit out: [Int]) {
 
 // Sets each term to the residue of `f(index)`, calling it once for each, in order.
 pub simd fn generate(field: Field, edit terms: [Int], f: fn(Int) -> Int) {
-  whole_rows = terms.size / lanes
-  for index in 0..whole_rows {
-    var row = [0; lanes], misfits: u8 = 0
-    for lane in 0..lanes { row[lane] = f(lanes * index + lane) }
+  whole_vectors = terms.size / lanes
+  for index in 0..whole_vectors {
+    var vector = [0; lanes], misfits: u8 = 0
+    for lane in 0..lanes { vector[lane] = f(lanes * index + lane) }
     for lane in 0..lanes {
-      misfits |= if u64.wrap(row[lane]) >= u64(field.prime) { u8(1) << lane } else { 0 }
+      misfits |= if u64.wrap(vector[lane]) >= u64(field.prime) { u8(1) << lane } else { 0 }
     }
 
     if misfits != 0 {
-      for lane in 0..lanes { row[lane] = field.times(field.one, row[lane]) }
+      for lane in 0..lanes { vector[lane] = field.times(field.one, vector[lane]) }
     }
 
-    store(edit terms, lanes * index, row)
+    store(edit terms, lanes * index, vector)
   }
 
-  for at in lanes * whole_rows..terms.size { terms[at] = field.reduce(f(at)) }
+  for at in lanes * whole_vectors..terms.size { terms[at] = field.reduce(f(at)) }
 }
 
 // Adds a multiple of each term to its sum.

@@ -10,8 +10,8 @@
 // them, so each pass reduces its one plain sum, and then none is above 2.7.
 
 import ./field { Field }
-import ./floats { Factor, Modulus, Row, add_products, prime_limit, sum_offset }
-import ./rows { lanes, load, store }
+import ./floats { Factor, Modulus, Vector, add_products, prime_limit, sum_offset }
+import ./vectors { lanes, load, store }
 
 // The last two levels work on tiles of 8 blocks, so no block that's passed in is smaller than this.
 pub const min_block_size = lanes * 4 * 4
@@ -113,8 +113,8 @@ inline fn sweep_strips(
 ) {
   require second.size == first.size, third.size == first.size, fourth.size == first.size
 
-  for row in 0..first.size / lanes {
-    at = row * lanes
+  for index in 0..first.size / lanes {
+    at = index * lanes
     var a = load(first, at), b = load(second, at), c = load(third, at), d = load(fourth, at)
     for k in 0..lanes { (a[k], b[k], c[k], d[k]) = step((a[k], b[k], c[k], d[k])) }
     store(edit first, at, a)
@@ -216,8 +216,8 @@ inline fn sweep(
 
 inline fn sweep_block(edit values: [F64], step: fn(Four) -> Four) {
   quarter = values.size / 4
-  for row in 0..quarter / lanes {
-    at = row * lanes
+  for index in 0..quarter / lanes {
+    at = index * lanes
     var a = load(values, at), b = load(values, at + quarter)
     var c = load(values, at + 2 * quarter), d = load(values, at + 3 * quarter)
     for k in 0..lanes { (a[k], b[k], c[k], d[k]) = step((a[k], b[k], c[k], d[k])) }
@@ -231,8 +231,8 @@ inline fn sweep_block(edit values: [F64], step: fn(Four) -> Four) {
 // Does one level on one block.
 inline fn sweep_once(edit values: [F64], step: fn(F64, F64) -> (F64, F64)) {
   half = values.size / 2
-  for row in 0..half / lanes {
-    at = row * lanes
+  for index in 0..half / lanes {
+    at = index * lanes
     var low = load(values, at), high = load(values, at + half)
     for k in 0..lanes { (low[k], high[k]) = step(low[k], high[k]) }
     store(edit values, at, low)
@@ -297,10 +297,10 @@ simd fn join_leaf(transform: Transform, edit values: [F64], block: Size) {
   }
 }
 
-// Blocks of 4 * degree values are too small to split by whole rows, so a tile of eight is
-// transposed, which gives each block a lane. Then it's four polynomials in each lane, with a row
+// Blocks of 4 * degree values are too small to split by whole vectors, so a tile of eight is
+// transposed, which gives each block a lane. Then it's four polynomials in each lane, with a vector
 // for each term.
-data Tile<degree> { parts: [[Row; degree]; 4] }
+data Tile<degree> { parts: [[Vector; degree]; 4] }
 
 inline fn load_transposed<degree>(values: [F64]) -> Tile<degree> {
   require values.size == lanes * 4 * degree
@@ -339,17 +339,17 @@ inline fn store_transposed<degree>(edit values: [F64], tile: Tile<degree>) {
   }
 }
 
-inline fn transposed(rows: [Row; lanes]) -> [Row; lanes] {
+inline fn transposed(square: [Vector; lanes]) -> [Vector; lanes] {
   var columns = [[0.0; lanes]; lanes]
   for column in 0..lanes {
-    for k in 0..lanes { columns[column][k] = rows[k][column] }
+    for k in 0..lanes { columns[column][k] = square[k][column] }
   }
 
   columns
 }
 
 // Each lane's roots for the last two levels.
-data TileRoots { whole: Row, halves: [Row; 2] }
+data TileRoots { whole: Vector, halves: [Vector; 2] }
 
 inline fn tile_roots(roots: [F64], tile: Size) -> TileRoots {
   pairs = roots.chunk(tile, 2 * lanes)
@@ -437,10 +437,10 @@ simd fn multiply_tiles<degree>(
 // Multiplies two polynomials in each lane, where x^degree is `wrap`.
 inline fn multiply_part<degree>(
   modulus: Modulus,
-  wrap: Row,
-  terms: [Row; degree],
+  wrap: Vector,
+  terms: [Vector; degree],
   others: [F64],
-) -> [Row; degree] {
+) -> [Vector; degree] {
   require others.size == lanes * degree
 
   wrapped = times_each(modulus, wrap, terms)
@@ -459,7 +459,11 @@ inline fn multiply_part<degree>(
 }
 
 // The same for a square, in which all but the middle products come in pairs.
-inline fn square_part<degree>(modulus: Modulus, wrap: Row, terms: [Row; degree]) -> [Row; degree] {
+inline fn square_part<degree>(
+  modulus: Modulus,
+  wrap: Vector,
+  terms: [Vector; degree],
+) -> [Vector; degree] {
   wrapped = times_each(modulus, wrap, terms)
   var product = terms
   for exponent in 0..degree {
@@ -483,7 +487,11 @@ inline fn square_part<degree>(modulus: Modulus, wrap: Row, terms: [Row; degree])
   product
 }
 
-inline fn times_each<degree>(modulus: Modulus, factor: Row, terms: [Row; degree]) -> [Row; degree] {
+inline fn times_each<degree>(
+  modulus: Modulus,
+  factor: Vector,
+  terms: [Vector; degree],
+) -> [Vector; degree] {
   var products = terms
   for at in 0..degree {
     for k in 0..lanes {

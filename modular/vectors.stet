@@ -1,4 +1,4 @@
-// A row is eight numbers, which a `simd fn` keeps in one vector register, or in a few narrow ones.
+// A vector is eight numbers, which a `simd fn` keeps in one wide register, or in a few narrow ones.
 
 pub const lanes = 8
 
@@ -16,15 +16,15 @@ pub inline fn nearest(number: F64) -> Int {
 pub inline fn load<T: Plain>(items: [T], at: Size) -> [T; lanes] {
   require at + lanes <= items.size
 
-  var row = [items[at]; lanes]
-  for lane in 0..lanes { row[lane] = items[at + lane] }
-  row
+  var vector = [items[at]; lanes]
+  for lane in 0..lanes { vector[lane] = items[at + lane] }
+  vector
 }
 
-pub inline fn store<T: Plain>(edit items: [T], at: Size, row: [T; lanes]) {
+pub inline fn store<T: Plain>(edit items: [T], at: Size, vector: [T; lanes]) {
   require at + lanes <= items.size
 
-  for lane in 0..lanes { items[at + lane] = row[lane] }
+  for lane in 0..lanes { items[at + lane] = vector[lane] }
 }
 
 // Like `load`, but any lanes that are past the items' end get zero.
@@ -36,11 +36,11 @@ pub inline fn load_part(items: [Int], at: Size) -> [Int; lanes] {
 }
 
 // Like `store`, but it leaves out any lanes that are past the items' end.
-pub inline fn store_part(edit items: [Int], at: Size, row: [Int; lanes]) {
+pub inline fn store_part(edit items: [Int], at: Size, vector: [Int; lanes]) {
   if at + lanes <= items.size {
-    store(edit items, at, row)
+    store(edit items, at, vector)
   } else {
-    items[at..].copy_from(row[..items.size - at])
+    items[at..].copy_from(vector[..items.size - at])
   }
 }
 
@@ -49,8 +49,8 @@ pub inline fn update<T: Plain>(edit items: [T], sources: [Int], f: fn(Int, T) ->
   update_by_pairs(edit items, sources, sources, (source, _, item) => f(source, item))
 }
 
-// The same, with two sources. The last row overlaps the one before it, so that no items are left to
-// do singly, and `f` may be called twice for one of them.
+// The same, with two sources. The last vector overlaps the one before it, so that no items are left
+// to do singly, and `f` may be called twice for one of them.
 pub inline fn update_by_pairs<T: Plain>(
   edit items: [T],
   lefts: [Int],
@@ -71,12 +71,12 @@ pub inline fn update_by_pairs<T: Plain>(
   }
 
   for at in 0..end by lanes {
-    var row = load(items, at)
+    var vector = load(items, at)
     for lane in 0..lanes {
-      row[lane] = f(lefts[at + lane], rights[at + lane], row[lane])
+      vector[lane] = f(lefts[at + lane], rights[at + lane], vector[lane])
     }
 
-    store(edit items, at, row)
+    store(edit items, at, vector)
   }
 
   store(edit items, end, last)
