@@ -44,14 +44,17 @@ pub data Operand { terms: [Int], largest: Int, nonzero: Size }
 // Keeps its tables and scratch space from one product to the next.
 pub type Convolver {
   field: Field,
-  transforms: List<Transform>,  // One for each helper, and then the field's own, if it has one.
+  own_transform: Transform?,  // Few primes have one, and its roots may run out at a large size.
+  helper_transforms: List<Transform>,
   scratch: List<F64> = [],
 }
 
 pub fn Convolver.new(field: Field) -> Convolver {
-  var transforms = helpers.map(helper => Transform.new(helper))
-  if supports(field, min_size) { transforms.push(Transform.new(field)) }
-  Convolver { field, transforms }
+  Convolver {
+    field,
+    own_transform: if supports(field, min_size) { Transform.new(field) } else { none },
+    helper_transforms: helpers.map(helper => Transform.new(helper)),
+  }
 }
 
 pub fn Convolver.scratch_size(self) -> Size { @scratch.size }
@@ -83,26 +86,44 @@ pub fn Convolver.multiply(
   require size == size_for(size), a.terms.size <= size, b.terms.size <= size
   require out.size <= if start is :lowest { size } else { size / 2 }
 
-  bound = F64(a.largest) * F64(b.largest) * F64(min(a.nonzero, b.nonzero))
-  (first, count) = if supports(@field, size) { (helpers.size, 1) } else { (0, helpers_for(bound)) }
-  layout = Layout.new(size)
-  room = 4 * layout.stride()
-  others_room = if a.terms == b.terms { 0 } else { room }
-  wraps_room = if count == 1 { 0 } else { out.size.round_up(layout.quarter) }
-  @scratch.grow_to(room + others_room + wraps_room, 0.0)
-
-  field = @field
-  for index in 0..count {
-    @transforms[first + index].prepare(size)
-    transform = @transforms[first + index]
-    @scratch.edit_split(room + others_room, (edit both, edit wraps) => {
-      both.edit_split(room, (edit values, edit others) => {
-        convolve(field, transform, layout, a, b, edit values, edit others)
-        share = Share.new(field, transform, size, index, count)
-        finish(transform, share, layout, start, edit values, edit wraps[..wraps_room], edit out)
-      })
-    })
+  job = Job { size, a, b, is_square: a.terms == b.terms, start }
+  if supports(@field, size) and edit @own_transform is some(own) {
+    job.add_share(edit own, Share.whole(own, size), edit @scratch, edit out)
+    return
   }
+
+  count = helpers_for(F64(a.largest) * F64(b.largest) * F64(min(a.nonzero, b.nonzero)))
+  for index in 0..count {
+    edit helper = @helper_transforms[index]
+    share = Share.of_helper(@field, helper, size, index, count)
+    job.add_share(edit helper, share, edit @scratch, edit out)
+  }
+}
+
+// What a product needs that's the same for each prime.
+data Job { size: Size, a: Operand, b: Operand, is_square: Bool, start: Start }
+
+// Multiplies modulo the transform's prime, and adds that prime's share to `out`.
+fn Job.add_share(
+  self,
+  edit transform: Transform,
+  share: Share,
+  edit scratch: List<F64>,
+  edit out: [Int],
+) {
+  layout = Layout.new(@size)
+  room = 4 * layout.stride()
+  others_room = if @is_square { 0 } else { room }
+  wraps_room = if share.is_first and share.is_last { 0 } else { out.size.round_up(layout.quarter) }
+  scratch.grow_to(room + others_room + wraps_room, 0.0)
+
+  transform.prepare(@size)
+  scratch.edit_split(room + others_room, (edit both, edit wraps) => {
+    both.edit_split(room, (edit values, edit others) => {
+      convolve(share.field, transform, layout, @a, @b, edit values, edit others)
+      finish(transform, share, layout, @start, edit values, edit wraps[..wraps_room], edit out)
+    })
+  })
 }
 
 // The size of a quarter and of a strip of one, and how many cores share the quarters.
@@ -199,6 +220,8 @@ simd fn load_strip(
   if operand.largest < prime_limit / 2 {
     update(edit strip[..terms.size], terms, (term, _) => F64(field.centered(term)))
   } else {
+    // A centered residue can have 62 bits, and a float only holds 53. Without its low 16 it
+    // converts exactly, and those are too small beside the prime to need reducing.
     update(edit strip[..terms.size], terms, (term, _) => {
       number = field.centered(term)
       modulus.reduce(F64(number & ~0xffff)) + F64(number & 0xffff)
@@ -278,20 +301,47 @@ fn cofactor(count: Size, index: Size, modulo: Field) -> Int {
   product
 }
 
-fn Share.new(field: Field, transform: Transform, size: Size, index: Size, count: Size) -> Share {
-  (own, modulus) = (transform.field, transform.modulus)
-  inverse_count = own.prime - (own.prime - 1) / block_count(size)
-  scale = own.multiply(inverse_count, helper_inverses[count][index])
+// The field's own transform gives the whole term. There M is p, so M / p is 1 and M's residue is 0.
+fn Share.whole(transform: Transform, size: Size) -> Share {
+  (field, modulus) = (transform.field, transform.modulus)
+  Share {
+    field,
+    modulus,
+    scale: modulus.factor(modulus.reduce(F64(inverse_block_count(field, size)))),
+    weight: 1,
+    product: 0,
+    is_first: true,
+    is_last: true,
+  }
+}
+
+// The share of the helper at this index, when the first `count` of them are used.
+fn Share.of_helper(
+  field: Field,
+  transform: Transform,
+  size: Size,
+  index: Size,
+  count: Size,
+) -> Share {
+  (helper, modulus) = (transform.field, transform.modulus)
+  scale = helper.multiply(inverse_block_count(helper, size), helper_inverses[count][index])
   weight = cofactor(count, index, field)
   Share {
     field,
     modulus,
     scale: modulus.factor(modulus.reduce(F64(scale))),
     weight,
-    product: field.multiply(weight, field.reduce(own.prime)),
+    product: field.multiply(weight, field.reduce(helper.prime)),
     is_first: index == 0,
     is_last: index == count - 1,
   }
+}
+
+// Returns 1 / n, where n is the factor that a transform of this size leaves. The prime has the
+// roots for it, so n divides p - 1. Then n times (p - 1) / n is -1, which gives the inverse without
+// the power that `Field.inverse` takes.
+fn inverse_block_count(field: Field, size: Size) -> Int {
+  field.prime - (field.prime - 1) / block_count(size)
 }
 
 // The terms' running values of `wraps` start at `offset`. A lone prime needs none.
