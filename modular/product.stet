@@ -110,18 +110,24 @@ pub fn Multiplier.divide(edit self, dividend: [Int], divisor: [Int], edit out: [
   @multiply(dividend, inverse, edit out)
 }
 
+// `measured` only asks whether to stop after this many terms, so that its inner loop is vectorized.
+const batch_size = 256
+
 // Small or scarce terms need fewer helper primes. Most series soon show that they have neither, and
-// the rest of such a series isn't read.
+// the rest of such a series isn't read. It's taken to be as large and dense as it could be, so a
+// wrong guess can only cost time, and the thresholds needn't be exact.
 simd fn measured(field: Field, padded: [Int]) -> Operand {
   terms = padded[..1 + (padded.find_last_where(term => term != 0) else -1)]
   var largest = 0, nonzero: Size = 0
-  for start in 0..terms.size by 256 {
-    for term in terms[start..].first_items(256) {
+  for start in 0..terms.size by batch_size {
+    for term in terms[start..].first_items(batch_size) {
       largest = max(largest, min(term, field.prime - term))
       nonzero += Int(term != 0)
     }
 
-    if largest > field.prime / 4 and nonzero > start / 2 + 64 {
+    // Stop once the largest term and the count are each roughly half of the most that they could
+    // be. Assuming the most then wastes a bit or two for each, where a helper has 48.
+    if largest > field.prime / 4 and nonzero > start / 2 + batch_size / 4 {
       return Operand { terms, largest: field.prime / 2, nonzero: terms.size }
     }
   }

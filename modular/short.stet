@@ -53,7 +53,8 @@ inline fn narrow_product<count>(
 }
 
 // As in `Field.times`, one factor is taken in halves, and each sum is kept twice: its low 64 bits
-// in an Int, and its rough size in a float.
+// in an Int, and its rough size in a float. The argument in medium.stet bounds the rounding: here
+// the quotient is below 2^38 and has at most 37 roundings, so it's right to within 2^-9 too.
 inline fn wide_product<count>(
   field: Field,
   left: [[Int; lanes]; count],
