@@ -10,7 +10,7 @@ fn Convolver.product(edit self, size: Size, a: [Int], b: [Int], largest: Int) ->
 
 test "it gives the plain cyclic product, from its start or its middle" (seed: u32) {
   var rng = random.new(seed)
-  prime = plain.primes[rng.below(plain.primes.size)]
+  prime = plain.any_prime(edit rng)
   size = size_for(rng.below(2 * shared_size))
   a = List.filled_by(rng.below(size + 1), _ => rng.below(prime))
   b = if rng.below(2) == 0 { a } else { List.filled_by(rng.below(size + 1), _ => rng.below(prime)) }

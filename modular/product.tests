@@ -20,7 +20,7 @@ fn any_terms(edit rng: random.Rng, prime: Int) -> List<Int> {
 
 test "factors of any shape give the plain product" (seed: u32) {
   var rng = random.new(seed)
-  prime = plain.primes[rng.below(plain.primes.size)]
+  prime = plain.any_prime(edit rng)
   var multiplier = Multiplier.new(try Field.modulo(prime))
   for _ in 0..4 {
     (a, b) = (any_terms(edit rng, prime), any_terms(edit rng, prime))
@@ -59,7 +59,7 @@ test "a prime of every width is exact" {
 
 test "a short product of any length is the plain one" (seed: u32) {
   var rng = random.new(seed)
-  prime = plain.primes[rng.below(plain.primes.size)]
+  prime = plain.any_prime(edit rng)
   var multiplier = Multiplier.new(try Field.modulo(prime))
   for size in 0..=short.max_terms + 9 {
     (a, b) =
@@ -92,7 +92,7 @@ test "a long product with a sparse factor is the plain one" {
 
 test "a series times its inverse is 1" (seed: u32) {
   var rng = random.new(seed)
-  prime = plain.primes[rng.below(plain.primes.size)]
+  prime = plain.any_prime(edit rng)
   var terms = [1 + rng.below(prime - 1)] + any_terms(edit rng, prime)
   terms.grow_by(rng.below(600), 0)
 

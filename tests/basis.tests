@@ -1,8 +1,6 @@
 import onepass { Policy, Stack, Undetermined }
 import ../modular/plain
-import ./forms {
-  delta, e4, e6, large_prime, matrix_in, numbers_in, plain_echelon_form, residues, series_in,
-}
+import ./helpers { delta, e4, e6, large_prime, matrix_in, numbers_in, residues, series_in }
 
 // It also checks that the call leaves only its answer.
 fn basis_of(
@@ -93,7 +91,7 @@ fn plain_basis(weight: Int, precision: Size, prime: Int) -> List<List<Int>> {
       }
     }
 
-    products[total] = plain_echelon_form(rows, precision, prime)
+    products[total] = plain.echelon_form(rows, precision, prime)
   }
 
   products[weight]

@@ -1,7 +1,7 @@
 import onepass { NotInvertible, Pole, Policy, Ref, Stack, Undetermined }
 import random
 import ../modular/plain
-import ./forms { any_row, delta, e4, large_prime, residues }
+import ./helpers { any_row, delta, e4, large_prime, residues }
 
 fn quotient(
   dividend: [Int],
@@ -175,7 +175,7 @@ test "a short quotient is given exactly if no unknown coefficient could change i
 
 test "a quotient undoes a plain product, and times the divisor is the dividend" (seed: u32) {
   var rng = random.new(seed)
-  prime = plain.primes[rng.below(plain.primes.size)]
+  prime = plain.any_prime(edit rng)
   (zeros, precision) = (rng.below(20), rng.below(300))
   factor = any_row(edit rng, precision + rng.below(3), prime)
   b = List.filled(zeros, 0) + [1 + rng.below(prime - 1)] + any_row(edit rng, precision, prime)

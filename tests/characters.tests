@@ -3,7 +3,7 @@
 import onepass { Ref, Stack }
 import random
 import ../modular/plain
-import ./forms { large_prime, plain_hecke }
+import ./helpers { large_prime }
 
 // Returns T_p f for a prime p, where `chi` is χ(p).
 fn hecke_with_character(edit stack: Stack, f: Ref, p: Size, weight: Int, chi: Int) -> Ref {
@@ -33,11 +33,11 @@ test "`hecke` can't notice a character in an even weight" {
 
 test "with the trivial character it's the plain operator, even in a large weight" (seed: u32) {
   var rng = random.new(seed)
-  prime = plain.primes[rng.below(plain.primes.size)]
+  prime = plain.any_prime(edit rng)
   (p, weight, level) = ([2, 3, 5, 53][rng.below(4)], 2 + 2 * rng.below(50), 1 + rng.below(12))
   terms = List.filled_by(rng.below(60), _ => rng.below(prime))
 
   var stack = Stack.new(prime)
   image = hecke_with_character(edit stack, stack.series(terms), p, weight, Int(level % p != 0))
-  expect stack.coefficients(image) == plain_hecke(terms, p, weight, level, prime)
+  expect stack.coefficients(image) == plain.hecke(terms, p, weight, level, prime)
 }

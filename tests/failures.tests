@@ -1,7 +1,7 @@
 // What each failure prints. test/misuse.sh has the mistakes that stop the program.
 
 import onepass { NotInvertible, NotPrime, OutsideSpan, Pole, Stack, Undetermined }
-import ./forms { large_prime }
+import ./helpers { large_prime }
 
 test "a modulus that isn't a prime is named" {
   expect Stack.new(91) fails NotPrime(failure) and "{failure}" == "91 isn't a prime"

@@ -1,7 +1,7 @@
 import onepass { OutsideSpan, Stack, Undetermined }
 import random
 import ../modular/plain
-import ./forms { delta, e4, large_prime, matrix_in, numbers_in, plain_hecke, residues, series_list }
+import ./helpers { delta, e4, large_prime, matrix_in, numbers_in, residues, series_list }
 
 test "Δ and E4 are eigenforms" {
   var stack = Stack.new(large_prime)
@@ -26,7 +26,7 @@ test "a divisor that shares a factor with the level is left out" {
 
 test "a Hecke operator is the plain one, and only T_1 gives the same object" (seed: u32) {
   var rng = random.new(seed)
-  prime = plain.primes[rng.below(plain.primes.size)]
+  prime = plain.any_prime(edit rng)
   (index, weight, level) = (1 + rng.below(18), 2 + 2 * rng.below(6), 1 + rng.below(12))
   terms = List.filled_by(rng.below(400), _ => rng.below(prime))
 
@@ -34,7 +34,7 @@ test "a Hecke operator is the plain one, and only T_1 gives the same object" (se
   series = stack.series(terms)
   height = stack.height
   image = stack.hecke(series, index, weight, level)
-  expect stack.coefficients(image) == plain_hecke(terms, index, weight, level, prime)
+  expect stack.coefficients(image) == plain.hecke(terms, index, weight, level, prime)
   expect (image == series) == (index == 1)
   expect stack.height == height + if index == 1 { 0 } else { stack.size(image) + 2 }
 }
@@ -100,7 +100,7 @@ fn outcome_of(work: fn() -> List<List<Int>> fails Undetermined | OutsideSpan) ->
 
 test "a Hecke matrix is the coordinates of each image in turn" (seed: u32) {
   var rng = random.new(seed)
-  prime = plain.primes[rng.below(plain.primes.size)]
+  prime = plain.any_prime(edit rng)
   (count, index, weight, level) =
     (rng.below(5), 1 + rng.below(6), 2 + 2 * rng.below(6), 1 + rng.below(6))
 
@@ -112,7 +112,7 @@ test "a Hecke matrix is the coordinates of each image in turn" (seed: u32) {
   var stack = Stack.new(prime)
   list = series_list(edit stack, rows)
   expected = outcome_of(() => rows.map(row => {
-    image = stack.series(plain_hecke(row[..precision], index, weight, level, prime))
+    image = stack.series(plain.hecke(row[..precision], index, weight, level, prime))
     found = stack.coordinates(image, list)
     numbers_in(stack, found)
   }))

@@ -2,7 +2,7 @@
 
 import onepass { Policy, Ref, Stack }
 import random
-import ./forms { items, series_in, series_list }
+import ./helpers { items, series_in, series_list }
 
 type Call = echelon_form | basis | hecke | coordinates | hecke_matrix | polynomial
 
@@ -39,7 +39,7 @@ fn contents_of(stack: Stack, object: Ref) -> List<List<Int>> {
   })
 }
 
-fn any_rows(edit rng: random.Rng, size: Size) -> List<List<Int>> {
+fn uniform_rows(edit rng: random.Rng, size: Size) -> List<List<Int>> {
   List.filled_by(1 + rng.below(3), _ => List.filled_by(size, _ => rng.below(prime)))
 }
 
@@ -48,7 +48,7 @@ test "a call leaves only its answer, in separate parts, and keeps my Refs and ma
   seed: u32,
 ) {
   var rng = random.new(seed), stack = Stack.new(prime, Policy { growth_factor: 1.01, min_words: 0 })
-  rows = any_rows(edit rng, rng.below(8))
+  rows = uniform_rows(edit rng, rng.below(8))
   outer = stack.mark()
   debris = stack.number(1)
   list = series_list(edit stack, rows)
@@ -73,7 +73,7 @@ test "a call leaves only its answer, in separate parts, and keeps my Refs and ma
 
 test "no answer depends on coefficients past the working precision" (seed: u32) {
   var rng = random.new(seed)
-  rows = any_rows(edit rng, rng.below(8))
+  rows = uniform_rows(edit rng, rng.below(8))
   (shortest, number) = (rng.below(rows.size), rng.below(10))
   longer = List.filled_by(rows.size, at => {
     rows[at] + List.filled_by(if at == shortest { 0 } else { rng.below(9) }, _ => rng.below(prime))

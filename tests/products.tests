@@ -2,20 +2,16 @@ import onepass { NotInvertible, Policy, Stack }
 import random
 import ../modular/plain
 
-fn plain_product(a: [Int], b: [Int], prime: Int) -> List<Int> {
-  List.filled_by(min(a.size, b.size), exponent => plain.product_term(a, b, exponent, prime))
-}
-
 test "a product is the plain one, and dividing undoes it" (seed: u32) {
   var rng = random.new(seed)
-  prime = plain.primes[rng.below(plain.primes.size)]
+  prime = plain.any_prime(edit rng)
   a = List.filled_by(rng.below(300), _ => rng.below(prime))
   b = [1 + rng.below(prime - 1)] + List.filled_by(rng.below(300), _ => rng.below(prime))
 
   var stack = Stack.new(prime)
   (left, right) = (stack.series(a), stack.series(b))
   product = stack.multiply(left, right)
-  expect stack.coefficients(product) == plain_product(a, b, prime)
+  expect stack.coefficients(product) == plain.series_product(a, b, prime)
 
   height = stack.height
   quotient = stack.divide(product, right)
@@ -33,7 +29,7 @@ test "a power is a repeated product, however often its debris is collected" {
     power = stack.power(series, exponent)
     expect stack.coefficients(power) == expected
     expect stack.height == height + if exponent == 1 { 0 } else { 8 }
-    expected = plain_product(expected, stack.coefficients(series), prime)
+    expected = plain.series_product(expected, stack.coefficients(series), prime)
   }
 }
 

@@ -1,9 +1,8 @@
 import onepass { OutsideSpan, Stack, Undetermined }
 import random
 import ../modular/plain
-import ./forms {
-  any_row, delta, e4, e6, items, large_prime, numbers_in, plain_combination, plain_echelon_form,
-  residues, series_in, series_list,
+import ./helpers {
+  any_row, delta, e4, e6, items, large_prime, numbers_in, residues, series_in, series_list,
 }
 
 test "an echelon form reuses a given series that's one of its members" {
@@ -48,11 +47,16 @@ test "a list that spans nothing has a new, empty echelon form" {
 }
 
 // Some are combinations of the earlier ones, as far as the shortest goes.
-fn any_rows(edit rng: random.Rng, count: Size, size: Size, prime: Int) -> List<List<Int>> {
+fn often_dependent_rows(
+  edit rng: random.Rng,
+  count: Size,
+  size: Size,
+  prime: Int,
+) -> List<List<Int>> {
   var rows = List<List<Int>>()
   for _ in 0..count {
     row = match rng.below(4) {
-      0 => plain_combination(rows, any_row(edit rng, rows.size, prime), size, prime)
+      0 => plain.combination(rows, any_row(edit rng, rows.size, prime), size, prime)
       else => any_row(edit rng, size, prime)
     }
 
@@ -69,7 +73,7 @@ fn expect_plain_echelon_form(rows: [List<Int>], prime: Int) {
   form = stack.echelon_form(given)
 
   precision = rows.map(row => row.size).min() else 0
-  expected = plain_echelon_form(rows, precision, prime)
+  expected = plain.echelon_form(rows, precision, prime)
   expect series_in(stack, form) == expected
   for index, member in expected {
     match rows.find(member) {
@@ -84,7 +88,10 @@ fn expect_plain_echelon_form(rows: [List<Int>], prime: Int) {
 test "an echelon form is the plain one" (seed: u32) {
   var rng = random.new(seed)
   for prime in plain.primes {
-    expect_plain_echelon_form(any_rows(edit rng, rng.below(12), rng.below(12), prime), prime)
+    expect_plain_echelon_form(
+      often_dependent_rows(edit rng, rng.below(12), rng.below(12), prime),
+      prime,
+    )
   }
 }
 
@@ -95,7 +102,7 @@ test "so is one whose pivots are far apart" {
     List.filled(zeros, 0) + [prime - 1] + any_row(edit rng, 2050 - zeros, prime)
   })
 
-  expect_plain_echelon_form(rows + any_rows(edit rng, 4, 2051, prime), prime)
+  expect_plain_echelon_form(rows + often_dependent_rows(edit rng, 4, 2051, prime), prime)
 }
 
 test "E6² is E4³ - 1728 Δ, and each way of failing leaves nothing" {
@@ -126,14 +133,14 @@ test "the empty list only spans zero" {
 test "coordinates are what trying every combination finds" (seed: u32) {
   var rng = random.new(seed)
   (prime, count, size) = ([2, 3, 5][rng.below(3)], rng.below(4), rng.below(8))
-  drawn = any_rows(edit rng, count + 1, size, prime)
+  drawn = often_dependent_rows(edit rng, count + 1, size, prime)
   (rows, target) = (drawn[..count], drawn[count])
   precision = drawn.map(row => row.size).min() else 0
 
   var matches = List<List<Int>>(), ways_to_zero = 0, longest_match = 0
   for digits in 0..prime.pow(count) {
     factors = List.filled_by(count, place => digits / prime.pow(place) % prime)
-    sum = plain_combination(rows, factors, precision, prime)
+    sum = plain.combination(rows, factors, precision, prime)
     ways_to_zero += Int(sum.all(term => term == 0))
     if sum == target[..precision] { matches.push(factors) }
     for length in 0..=precision {
@@ -163,7 +170,7 @@ test "a long combination's coordinates are found, and one wrong coefficient is n
   prime = each(plain.primes)
   rows = List.filled_by(9, _ => List.filled_by(2050, _ => rng.below(prime)))
   factors = any_row(edit rng, rows.size, prime)
-  target = plain_combination(rows, factors, 2050, prime)
+  target = plain.combination(rows, factors, 2050, prime)
 
   var stack = Stack.new(prime)
   list = series_list(edit stack, rows)
