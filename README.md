@@ -230,8 +230,8 @@ Of the arithmetic, only these small parts are proved:
 
 Only tested:
 - **The rest of the arithmetic,** including the coefficients that `series` and `series_by` store. Rounding a float to an Int, multiplying by a scalar, and reducing and multiplying in floats have `tested claim`s, which the tests try on a sample of their calls. The bounds for whole products and transforms are argued in comments, and tested at their limits. The answers are compared with plain sums for primes of every width, and at a million terms with products' values at a point and with Ramanujan's congruences. Quotients are checked at a point up to 70,001 terms.
-- **A quotient from `cancel_and_divide`, times the divisor, is the dividend.** That's checked with plain products for primes of every width, and test/cusp.sh compares a million terms with E4. That it refuses just the quotients that an unknown coefficient could change is tested by trying every way that short series could go on, modulo 2 and 3.
-- **The answers about forms, and when coordinates or a matrix fail.** That coordinates rebuild the series is checked on every call, with the same arithmetic that found them. That they're the only ones is tested by trying every combination, for small primes. The operator, echelon forms, bases and polynomials are compared with plain versions, for primes from 2 to 2^63 - 25. test/forms.stet checks weight 6,000 against the trace formula and the Eisenstein eigenvalue, and bases of a million terms.
+- **A quotient from `cancel_and_divide`, times the divisor, is the dividend.** That's checked with plain products for primes of every width, and test/large_quotient.stet compares a million terms with E4. That it refuses just the quotients that an unknown coefficient could change is tested by trying every way that short series could go on, modulo 2 and 3.
+- **The answers about forms, and when coordinates or a matrix fail.** That coordinates rebuild the series is checked on every call, with the same arithmetic that found them. That they're the only ones is tested by trying every combination, for small primes. The operator, echelon forms, bases and polynomials are compared with plain versions, for primes from 2 to 2^63 - 25. test/large_forms.stet checks weight 6,000 against the trace formula and the Eisenstein eigenvalue, and bases of a million terms.
 - **No answer depends on an unknown coefficient, and an answer's parts are new and separate.** The tests also check that `echelon_form` and `characteristic_polynomial` leave only their answers, and that `basis` follows the policy.
 - **Nothing below the starting point is read.** The collector is only given the slice above it. A test fills the rest with nonsense, and ends random areas in each of the five ways.
 - **The answers don't depend on the number of cores.** test/cores.sh compares 1, 2, 3, 4 and 7.

@@ -1,6 +1,6 @@
 import onepass { NotInvertible, Policy, Stack }
 import random
-import ../modular/plain
+import /modular/plain
 
 test "a product is the plain one, and dividing undoes it" (seed: u32) {
   var rng = random.new(seed)

@@ -2,7 +2,7 @@
 
 import onepass { Policy, Ref, Stack }
 import random
-import ./helpers { items, series_in, series_list }
+import /tests/helpers { items, series_in, series_list }
 
 type Call = echelon_form | basis | hecke | coordinates | hecke_matrix | polynomial
 

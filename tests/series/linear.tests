@@ -1,6 +1,6 @@
 import onepass { NotPrime, Stack }
 import random
-import ../modular/plain
+import /modular/plain
 
 test "a sum or a difference has the lower of the two precisions" {
   var stack = Stack.new(7)

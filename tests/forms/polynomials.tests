@@ -1,7 +1,7 @@
 import onepass { Stack }
 import random
-import ../modular/plain
-import ./helpers { any_row, large_prime, numbers_in, residues }
+import /modular/plain
+import /tests/helpers { any_row, large_prime, numbers_in, residues }
 
 // It also checks that the call leaves only its answer.
 fn polynomial_of(rows: [List<Int>], prime: Int) -> List<Int> {

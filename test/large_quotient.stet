@@ -1,4 +1,4 @@
-// Divides a long cusp form by Δ, and checks every coefficient. test/cusp.sh runs it.
+// Divides a long cusp form by Δ, and checks every coefficient.
 
 import onepass { Stack }
 

@@ -1,7 +1,7 @@
 import onepass { OutsideSpan, Stack, Undetermined }
 import random
-import ../modular/plain
-import ./helpers { delta, e4, large_prime, matrix_in, numbers_in, residues, series_list }
+import /modular/plain
+import /tests/helpers { delta, e4, large_prime, matrix_in, numbers_in, residues, series_list }
 
 test "Δ and E4 are eigenforms" {
   var stack = Stack.new(large_prime)

@@ -1,7 +1,7 @@
 import onepass { OutsideSpan, Stack, Undetermined }
 import random
-import ../modular/plain
-import ./helpers {
+import /modular/plain
+import /tests/helpers {
   any_row, delta, e4, e6, items, large_prime, numbers_in, residues, series_in, series_list,
 }
 

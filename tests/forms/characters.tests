@@ -2,8 +2,8 @@
 
 import onepass { Ref, Stack }
 import random
-import ../modular/plain
-import ./helpers { large_prime }
+import /modular/plain
+import /tests/helpers { large_prime }
 
 // Returns T_p f for a prime p, where `chi` is χ(p).
 fn hecke_with_character(edit stack: Stack, f: Ref, p: Size, weight: Int, chi: Int) -> Ref {

@@ -1,7 +1,7 @@
 import onepass { NotInvertible, Pole, Policy, Ref, Stack, Undetermined }
 import random
-import ../modular/plain
-import ./helpers { any_row, delta, e4, large_prime, residues }
+import /modular/plain
+import /tests/helpers { any_row, delta, e4, large_prime, residues }
 
 fn quotient(
   dividend: [Int],

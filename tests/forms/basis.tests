@@ -1,6 +1,6 @@
 import onepass { Policy, Stack, Undetermined }
-import ../modular/plain
-import ./helpers { delta, e4, e6, large_prime, matrix_in, numbers_in, residues, series_in }
+import /modular/plain
+import /tests/helpers { delta, e4, e6, large_prime, matrix_in, numbers_in, residues, series_in }
 
 // It also checks that the call leaves only its answer.
 fn basis_of(
