@@ -53,20 +53,25 @@ for call in ${mark_calls:?}; do
   expect_panic is_open mark "$call" other-prime
 done
 
-for call in hecke hecke_matrix; do
-  for setting in index=1 index=1000000000 weight=2 level=1; do
-    "$folder/misuse" range "$call" "$setting"
+# Takes a Hecke call and its series. Here and below, the four numbers are the prime, the index, the
+# weight and the level.
+try_hecke_ranges() {
+  for settings in 1,12,1 1000000000,12,1 1,2,1; do
+    "$folder/misuse" "$1" "1000000007,$settings" "$2"
   done
 
-  expect_panic Index range "$call" index=0
-  expect_panic Index range "$call" index=1000000001
-  expect_panic Level range "$call" level=0
+  expect_panic Index "$1" 1000000007,0,12,1 "$2"
+  expect_panic Index "$1" 1000000007,1000000001,12,1 "$2"
+  expect_panic Level "$1" 1000000007,1,12,0 "$2"
   for weight in -2 -1 0 1 3 9223372036854775807; do
-    expect_panic Weight range "$call" "weight=$weight"
+    expect_panic Weight "$1" "1000000007,1,$weight,1" "$2"
   done
-done
+}
 
-# The numbers are the prime, the index, the weight and the level.
+# T_1 and an empty list leave nothing to work out, but that mustn't hide the mistake.
+try_hecke_ranges hecke 1
+try_hecke_ranges hecke_matrix ""
+
 theta_squared=1,4,4,0,4,8,0,0,4,4,8,0,0,8,0,0
 for index in 1 3 5; do
   expect_panic Weight hecke "1000000007,$index,1,4" "$theta_squared"
@@ -82,27 +87,27 @@ for prime in 1000000007 2; do
 done
 
 for call in basis cancel; do
-  "$folder/misuse" range "$call" precision=0
-  expect_panic Size range "$call" precision=-1
+  "$folder/misuse" range "$call" 0
+  expect_panic Size range "$call" -1
 done
 
-"$folder/misuse" range truncate precision=1
-expect_panic "precision <= @size" range truncate precision=2
+"$folder/misuse" range truncate 1
+expect_panic "precision <= @size" range truncate 2
 
 for call in dilate decimate; do
-  "$folder/misuse" range "$call" step=1
-  expect_panic "step >= 1" range "$call" step=0
+  "$folder/misuse" range "$call" 1
+  expect_panic "step >= 1" range "$call" 0
 done
 
-"$folder/misuse" range power exponent=0
-expect_panic "exponent >= 0" range power exponent=-1
+"$folder/misuse" range power 0
+expect_panic "exponent >= 0" range power -1
 
-"$folder/misuse" range shift places=0
-expect_panic Size range shift places=-1
+"$folder/misuse" range shift 0
+expect_panic Size range shift -1
 
-"$folder/misuse" range item index=0
-expect_panic Index range item index=1
-expect_panic Size range item index=-1
+"$folder/misuse" range item 0
+expect_panic Index range item 1
+expect_panic Size range item -1
 
 "$folder/misuse" shape polynomial 2,2
 for lengths in 0 2 1,1 3,3 1,2 2,1 2,3; do

@@ -2,12 +2,15 @@
 //
 //     misuse ref CALL MISTAKE
 //     misuse mark CALL MISTAKE
-//     misuse range CALL ARGUMENT=VALUE
+//     misuse range CALL VALUE
 //     misuse shape polynomial ROW_LENGTH,ROW_LENGTH,…
 //     misuse hecke | hecke_matrix PRIME,INDEX,WEIGHT,LEVEL "TERM,TERM,… TERM,TERM,… …"
 //     misuse calls ref | mark | KIND    lists the calls that take a Ref, a mark, or only that kind
 
 import onepass { Kind, Mark, Policy, Ref, Stack }
+
+const own_prime = 1_000_000_007
+const other_prime = 5
 
 // Each way of giving the stack a Ref, with the kind that it has to be.
 table RefCall      | needs: Kind? {
@@ -59,14 +62,29 @@ table RefCall      | needs: Kind? {
 
 type MarkCall = collect | collect_if_due | finish | finish_all | discard
 
+// What a list has to hold for a call to accept it. A row is a list of one number.
+type Item = series | number | row
+
+table item_for(call: RefCall) -> Item {
+  :polynomial     => :row
+  :polynomial_row => :number
+  else            => :series
+}
+
 // A stack with a series, and then a mark. `item` is what the lists that it makes hold.
 data Scene { stack: Stack, older: Ref, start: Mark, item: Ref }
 
-fn Scene.new(prime: Int) -> Scene {
+fn Scene.new(prime: Int, wanted: Item = :series) -> Scene {
   var stack = Stack.new(prime, Policy { min_words: 0 })
   older = stack.series([1])
   start = stack.mark()
-  Scene { stack, older, start, item: older }
+  item = match wanted {
+    :series => older
+    :number => stack.number(1)
+    :row => stack.list([stack.number(1)])
+  }
+
+  Scene { stack, older, start, item }
 }
 
 // The kinds all take the same room, so a call that skipped a check would find something to read.
@@ -89,14 +107,14 @@ fn Scene.ref_for(edit self, kind: Kind, mistake: Str) -> Ref {
       forgotten
     }
     "other-prime" => {
-      var other = Scene.new(5)
+      var other = Scene.new(other_prime)
       _ = @make(kind)
       other.make(kind)
     }
     "other-prime-older" => {
       // `collect_if_due` only looks at its results if there's something to collect.
       _ = @make(kind)
-      Scene.new(5).older
+      Scene.new(other_prime).older
     }
     "next-kind" => @make(Kind.all[(Int(kind) + 1) % 3])
     "previous-kind" => @make(Kind.all[(Int(kind) + 2) % 3])
@@ -108,7 +126,7 @@ fn Scene.ref_for(edit self, kind: Kind, mistake: Str) -> Ref {
 fn Scene.mark_for(edit self, mistake: Str) -> Mark {
   match mistake {
     "none" => @start
-    "other-prime" => Scene.new(5).start
+    "other-prime" => Scene.new(other_prime).start
     "closed" => {
       _ = @stack.finish(@start, @older)
       _ = @stack.mark()
@@ -174,31 +192,19 @@ fn Scene.pass_ref(edit self, call: RefCall, object: Ref) {
   }
 }
 
-// Makes a call that has nothing to work out, with one argument set to the value.
-fn Scene.pass_number(edit self, call: Str, argument: Str, value: Int) {
-  index = if argument == "index" { value } else { 1 }
-  weight = if argument == "weight" { value } else { 12 }
-  level = if argument == "level" { value } else { 1 }
-  precision = if argument == "precision" { value } else { 0 }
+// Makes a call with this value as its precision, step, exponent, places or index.
+fn Scene.pass_number(edit self, call: Str, value: Int) {
   match call {
-    "basis" => _ = @stack.basis(2, precision)
-    "cancel" => _ = @stack.cancel_and_divide(@older, @stack.series([0]), precision) catch _ {}
-    "truncate" => _ = @stack.truncate(@older, precision)
+    "basis" => _ = @stack.basis(2, value)
+    "cancel" => _ = @stack.cancel_and_divide(@older, @stack.series([0]), value) catch _ {}
+    "truncate" => _ = @stack.truncate(@older, value)
     "dilate" => _ = @stack.dilate(@stack.series([1, 2, 3]), value)
     "decimate" => _ = @stack.decimate(@stack.series([1, 2, 3]), value)
     "power" => _ = @stack.power(@stack.series([1, 2, 3]), value)
     "shift" => _ = @stack.shift(@stack.series([1, 2, 3]), value)
     "item" => _ = @stack.item(@stack.list([@older]), value)
-    "hecke" => _ = @stack.hecke(@older, index, weight, level)
-    "hecke_matrix" => _ = @stack.hecke_matrix(@stack.list([]), index, weight, level)
     else => panic("no such call")
   }
-}
-
-fn Scene.pass_matrix(edit self, lengths: [Int]) {
-  one = @stack.number(1)
-  rows = lengths.map(length => @stack.list(List.filled(length, one)))
-  _ = @stack.characteristic_polynomial(@stack.list(rows))
 }
 
 fn Scene.end(edit self, call: MarkCall, start: Mark, answer: Ref) {
@@ -212,23 +218,28 @@ fn Scene.end(edit self, call: MarkCall, start: Mark, answer: Ref) {
   }
 }
 
+fn pass_matrix(lengths: [Int]) {
+  var stack = Stack.new(own_prime)
+  one = stack.number(1)
+  rows = lengths.map(length => stack.list(List.filled(length, one)))
+  _ = stack.characteristic_polynomial(stack.list(rows))
+}
+
 fn apply_hecke(call: Str, settings: [Int], forms: [List<Int>]) {
   [prime, index, weight, level] = settings else panic("no such settings")
   var stack = Stack.new(prime)
   series = forms.map(terms => stack.series(terms))
   match call {
     "hecke" => _ = stack.hecke(series[0], index, weight, level)
-    "hecke_matrix" => _ = stack.hecke_matrix(stack.list(series), index, weight, level) catch _ {}
+    "hecke_matrix" => _ = stack.hecke_matrix(stack.list(series), index, weight, level)
     else => panic("no such call")
   }
 }
 
-fn parse_numbers(text: Str) -> List<Int> {
-  text.split(',').map(number => number.to_int() else panic("no such number"))
-}
+fn parse_number(text: Str) -> Int { text.to_int() else panic("no such number") }
+fn parse_numbers(text: Str) -> List<Int> { text.split(',').map(parse_number) }
 
 fn main() {
-  var scene = Scene.new(1_000_000_007)
   match Env.args().map(argument => argument.utf8_lossy()) {
     ["calls", "ref"] => for call in RefCall.all { Console.print(call.name) }
     ["calls", "mark"] => for call in MarkCall.all { Console.print(call.name) }
@@ -237,19 +248,19 @@ fn main() {
     }
     ["ref", name, mistake] => {
       call = RefCall.from_name(name) else panic("no such call")
-      if call is :polynomial | :polynomial_row { scene.item = scene.stack.number(1) }
-      if call is :polynomial { scene.item = scene.make(:list) }
+      var scene = Scene.new(own_prime, item_for(call))
       scene.pass_ref(call, scene.ref_for(call.needs else :series, mistake))
     }
     ["mark", name, mistake] => {
       call = MarkCall.from_name(name) else panic("no such call")
+      var scene = Scene.new(own_prime)
       scene.end(call, scene.mark_for(mistake), scene.older)
     }
-    ["range", name, setting] => {
-      (argument, value) = setting.cut('=')
-      scene.pass_number(name, argument, value?.to_int() else panic("no such value"))
+    ["range", name, value] => {
+      var scene = Scene.new(own_prime)
+      scene.pass_number(name, parse_number(value))
     }
-    ["shape", "polynomial", lengths] => scene.pass_matrix(parse_numbers(lengths))
+    ["shape", "polynomial", lengths] => pass_matrix(parse_numbers(lengths))
     [name, settings, forms] if name is "hecke" | "hecke_matrix" => {
       apply_hecke(name, parse_numbers(settings), forms.words().map(parse_numbers))
     }
