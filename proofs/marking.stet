@@ -57,8 +57,6 @@ proof fn Collection.only_marks_objects(self, from: Int) {
   require @is_valid()
   claim every at in 0..@heap.size() {
     if @is_reached(at, from) { @heap.is_object(at) and @is_kept(at) and from < @places() }
-  } by {
-    unfold @is_reached(at, from)
   }
 }
 

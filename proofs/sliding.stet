@@ -123,7 +123,6 @@ proof fn Collection.tells_pointer(self, address: Int, cursor: Int) {
       == if place == told { @moved(address) } else { @unthreaded(place, address, cursor) }
   }
 
-  @describe()
   @follows_chain(address, cursor)
   @describe_pointer(told)
 }
@@ -191,7 +190,6 @@ proof fn Collection.moves_object(self, before: [Int], after: [Int], results: [Re
 
   @describe_object(address)
   @moves_together(start, address + 2)
-  @skips_debris(address + 2, next)
   @keeps_order(start)
 }
 
@@ -225,9 +223,7 @@ proof fn Collection.needs_no_slide(self, area: [Int], floor: Int, top: Int) {
 
   @moves_together(@base, top)
   @skips_debris(top, @heap.size())
-  prove every at in @base..top { @mended(at) == @heap.word(at) } by {
-    if @is_pointer(at) { @describe_pointer(at) }
-  }
+  prove every at in @base..top { @mended(at) == @heap.word(at) }
 
   prove every index, object in @results { @moved(object.address) == object.address } by {
     if object.address >= @base { @describe_pointer(@heap.size() + index) }

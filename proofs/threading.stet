@@ -174,7 +174,6 @@ proof fn Collection.scans_object(self, address: Int) {
 
   @describe_object(address)
   @chain_shows_life(address, end)
-  if @is_live(address) { @moves_together(start, end) } else { @skips_debris(start, end) }
 }
 
 // What a result's or a slot's turn does. Only a pointer's does anything.
