@@ -71,7 +71,7 @@ The fields `height` and `peak_height` count the stack's 8-byte words, and an obj
 
 ## Mistakes
 
-**Misuse stops the program,** even if the call would have failed anyway, or has nothing to work out. It's misuse to pass a stale Ref, a closed mark, a Ref or a mark for another prime, an object of the wrong kind, a matrix that isn't square or an argument out of range. The message for a wrong kind names the kind that was needed, and a call with two mistakes may give either one's message. `collect_if_due` only checks its results when it collects, so a stale one can go unnoticed in a small run.
+**Misuse stops the program,** even if the call would have failed anyway, or has nothing to work out. It's misuse to pass a stale Ref, a closed mark, a Ref or a mark for another prime, an object of the wrong kind, a matrix that isn't square or an argument out of range. The message for a wrong kind names the kind that was needed, and a call with two mistakes may give either one's message. A stale result is only noticed if it's above the starting point and a collection runs, so `collect_if_due` can miss one in a small run.
 
 **Use one stack for each prime.** Two stacks for the same prime can't tell their Refs and marks apart. Given the other's, one may read the wrong object or free the wrong area with no warning, and `has` may call the Ref good. To carry a series to another stack, write `second.series(first.coefficients(f))`. That carries residues, so -1 leaves a stack for 691 as 690, which a stack for 5 takes as 0.
 
@@ -194,8 +194,9 @@ These are proved provided that no series was ever stored with a negative coeffic
 - The scan and the slide never panic, if each result is a good Ref.
 
 All the rest is only tested, mostly against plain, slow versions and known identities:
-- The coefficients that `series` and `series_by` store are only tested, and so are all products and quotients of series. The bounds on their rounding are argued in comments, and tested at their limits.
-- So are the answers about forms, when coordinates or a matrix fail, and that no answer depends on an unknown coefficient or on the number of cores. That coordinates rebuild their series is checked on every call, with the same arithmetic that found them.
+- The coefficients that `series` and `series_by` store are only tested, including that a multiple of the prime counts as zero. So is all arithmetic on whole series, including that a quotient times its divisor is the dividend. The bounds on rounding are argued in comments, and tested at their limits.
+- The answers about forms are only tested, as are the failures of coordinates and matrices. That coordinates rebuild their series is checked on every call, with the same arithmetic that found them.
+- Only tests show that no answer depends on an unknown coefficient or on the number of cores, and that each misuse stops the program with the right message.
 - Only tests show that nothing below the starting point is read, that moving a stack keeps its Refs and marks, and that valid calls end without a panic.
 
 The compiler refuses a copy of a Stack. It also checks that collecting, finishing and discarding allocate no memory, but only in this package's own native build. To have your build checked, write `claim never allocates` on a function that makes those calls.
